@@ -1,0 +1,42 @@
+// The three things that a keeper has to balance, and the town that depends on them.
+
+pub const top_level = 20
+
+// The town grows while the supply is above this level, and shrinks while it's below.
+pub const enough_water = 8
+
+const people_per_level = 50
+
+pub type Level = Int where 0 <= it <= top_level
+
+// What something does to each gauge.
+pub data Effect { water: Int = 0, money: Int = 0, goodwill: Int = 0 }
+
+pub fn Effect.plus(self, other: Effect) -> Effect {
+  Effect {
+    water: @water + other.water,
+    money: @money + other.money,
+    goodwill: @goodwill + other.goodwill,
+  }
+}
+
+pub data Gauges { water: Level = 11, money: Level = 10, goodwill: Level = 10, people: Int = 4000 }
+
+// How much money and goodwill an effect needs, beyond what there is.
+pub fn Gauges.shortfall(self, effect: Effect) -> Int {
+  max(0, -(@money + effect.money)) + max(0, -(@goodwill + effect.goodwill))
+}
+
+// No order is refused for want of money or goodwill, since a keeper could then be left with no
+// choice at all. The shortfall comes out of the water instead.
+pub fn Gauges.after(self, effect: Effect) -> Gauges {
+  claim result.people >= 0
+
+  water = (@water + effect.water - @shortfall(effect)).clamp(0, top_level)
+  Gauges {
+    water,
+    money: (@money + effect.money).clamp(0, top_level),
+    goodwill: (@goodwill + effect.goodwill).clamp(0, top_level),
+    people: max(0, @people + (water - enough_water) * people_per_level),
+  }
+}
