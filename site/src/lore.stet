@@ -1,0 +1,124 @@
+// What the staff have seen, and the handbook of customs that they've made of it.
+import ./calendar { is_on_crew, keeper_at, on_watch, turn_count }
+import ./customs { Belief, Custom }
+import ./events { Deed, Sign, Turn }
+
+// The staff take up no more customs than this at once, unless the new one is about the valve.
+pub const handbook_room = 6
+
+// The keeper did the deed, and straight afterward the sign came, or a sign that was there went.
+spec fn is_coincidence(belief: Belief, turns: [Turn], at: Int) -> Bool {
+  0 <= at < turns.size and turns[at].deeds.has(belief.deed) and match belief.link {
+    :brings => turns[at].signs.has(belief.sign)
+    :wards_off =>
+      at > 0 and turns[at - 1].signs.has(belief.sign) and not turns[at].signs.has(belief.sign)
+  }
+}
+
+spec fn is_witnessed(custom: Custom, turns: [Turn]) -> Bool {
+  is_coincidence(custom.belief, turns, custom.born)
+    and is_on_crew(custom.witness, keeper_at(custom.born))
+}
+
+// The custom's counts are those of every turn in its life, and a standing one has missed none.
+spec fn is_counted(custom: Custom, turns: [Turn]) -> Bool {
+  custom.born < custom.until <= turns.size
+    and (custom.until == turns.size or not custom.is_standing())
+    and custom.confirmations
+      == turns[custom.born..custom.until].count(turn => custom.belief.is_confirmed_by(turn))
+    and custom.failures
+      == turns[custom.born..custom.until].count(turn => custom.belief.is_failed_by(turn))
+}
+
+pub type Lore { pub readonly turns: List<Turn> = [], pub readonly customs: List<Custom> = [] }
+  claim every custom in @customs { is_witnessed(custom, @turns) }
+  claim every custom in @customs { is_counted(custom, @turns) }
+  // Nothing is its own ancestor.
+  claim every id, custom in @customs {
+    custom.id == id and if custom.parent is some(parent) { parent < id }
+  }
+
+pub fn Lore.new() -> Lore { Lore {} }
+
+pub fn Lore.handbook(self) -> List<Custom> { @customs.filter(custom => custom.is_standing()) }
+
+pub fn Lore.custom_about(self, deed: Deed) -> Custom? {
+  @customs.first_where(custom => custom.is_standing() and custom.belief.deed == deed)
+}
+
+// The staff watch a turn, judge their customs by it, and may take up one more.
+pub fn Lore.witness(edit self, turn: Turn) {
+  proved require @turns.size < turn_count
+  claim @turns == old @turns + [turn]
+
+  var judged = @customs.map(custom => custom.judged_by(turn))
+  if noticed(turn, @turns, judged) is some(belief) {
+    judged.push(Custom {
+      id: judged.size,
+      belief,
+      born: @turns.size,
+      until: @turns.size + 1,
+      witness: on_watch(@turns.size),
+      parent: parent_of(belief, turn, @customs),
+    })
+  }
+
+  @customs = judged
+  @turns.push(turn)
+}
+
+// The staff credit whatever has changed to the first of the turn's deeds that has no custom yet.
+fn noticed(turn: Turn, past: [Turn], customs: [Custom]) -> Belief? {
+  deed = try turn.deeds.first_where(deed => has_room_for(deed, customs))
+  if turn.signs.first() is some(sign) { return Belief { deed, link: :brings, sign } }
+
+  previous = try past.last()
+  sign = try previous.signs.first_where(sign => not sign.is_welcome)
+  Belief { deed, link: :wards_off, sign }
+}
+
+fn has_room_for(deed: Deed, customs: [Custom]) -> Bool {
+  is_taken = customs.any(custom => custom.is_standing() and custom.belief.deed == deed)
+  not is_taken and (deed == :valve or customs.count(custom => custom.is_standing()) < handbook_room)
+}
+
+// A custom descends from the one that steered the keeper to its deed. Failing that, it descends
+// from the last one about the same deed.
+fn parent_of(belief: Belief, turn: Turn, earlier: [Custom]) -> Size? {
+  claim if result is some(parent) { parent < earlier.size }
+
+  steering = earlier.find_last_where(custom => steered(custom, belief.deed, turn))
+  if steering is not none { return steering }
+  earlier.find_last_where(custom => custom.belief.deed == belief.deed)
+}
+
+// Whether the keeper obeyed this custom in choosing the deed from a trouble's three responses.
+fn steered(custom: Custom, deed: Deed, turn: Turn) -> Bool {
+  custom.is_standing()
+    and deed.trouble == turn.trouble
+    and custom.belief.deed.trouble == turn.trouble
+    and not custom.belief.is_defied_by(turn)
+}
+
+pub fn Lore.drop(edit self, id: Size) {
+  require id < @customs.size
+  claim @turns == old @turns
+
+  @customs[id].fate = :dropped
+}
+
+// At a handover, a custom lasts if it's written down, or its witness stays on, or it's a ritual.
+pub fn would_last(custom: Custom, written: [Deed], next_keeper: Int) -> Bool {
+  written.has(custom.belief.deed)
+    or is_on_crew(custom.witness, next_keeper)
+    or custom.stage() == :ritual
+}
+
+pub fn Lore.change_keeper(edit self, written: [Deed], next_keeper: Int) {
+  claim @turns == old @turns
+
+  @customs = @customs.map(custom => {
+    is_lost = custom.is_standing() and not would_last(custom, written, next_keeper)
+    if is_lost { Custom { ..custom, fate: :forgotten } } else { custom }
+  })
+}
