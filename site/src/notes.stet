@@ -1,0 +1,38 @@
+// The three lines that one keeper leaves for the next.
+import ./customs { Belief }
+import ./phrases
+
+pub const line_count = 3
+pub const longest_line = 90
+
+pub type Line = Text
+  where not it.is_blank() and it.char_count() <= longest_line and not it.has('\n')
+
+pub data Note { lines: List<Line> } where lines.size == line_count
+
+// Makes a note of exactly these lines, if there are three and each fits on its line.
+pub fn Note.from(lines: [Text]) -> Note? {
+  claim if result is some(note) { note.lines == lines }
+
+  [first, second, third] = lines else return none
+  Note { lines: [try Line.of(first), try Line.of(second), try Line.of(third)] }
+}
+
+// What the engineer who built the works left for the first keeper.
+pub fn founders_note() -> Note {
+  Note {
+    lines: [
+      "The drawings are lost. The pipes are long, and slow to answer.",
+      "The staff mean well.",
+      "Do not touch the valve.",
+    ],
+  }
+}
+
+// A line preserves a custom by stating its rule. Capitals and the final stop make no difference.
+pub fn states(line: Str, belief: Belief) -> Bool { gist(line) == gist(phrases.rule(belief)) }
+
+fn gist(line: Str) -> Text {
+  words = line.trim()
+  (words.strip_suffix(".") else words.strip_suffix("!") else words).lower_ascii()
+}

@@ -1,0 +1,67 @@
+// The words for each deed and sign, from which the page builds its sentences.
+import ./customs { Belief }
+import ./events { Deed, Sign }
+
+// `order` follows "Always" or "Never", and `done` follows "I".
+pub data DeedWords { order: Str, done: Str, doing: Str }
+
+fn deed_words(order: Str, done: Str, doing: Str) -> DeedWords { DeedWords { order, done, doing } }
+
+pub table of_deed(deed: Deed) -> DeedWords {
+  :valve   => deed_words("turn the valve", "turned the valve", "turning the valve")
+  :relay   => deed_words("relay the main", "relaid the main", "relaying the main")
+  :clamp   => deed_words("clamp the leak", "clamped the leak", "clamping the leak")
+  :oatmeal => deed_words("plug it with oatmeal", "plugged a leak with oatmeal", "the oatmeal plug")
+  :books   => deed_words("open the books", "opened the books", "opening the books")
+  :engine  => deed_words("run the great engine", "ran the great engine", "running the great engine")
+  :lunch   => deed_words("serve a long lunch", "served a long lunch", "the long lunch")
+  :pumps   => deed_words("drive the pumps", "drove the pumps", "driving the pumps")
+  :well    => deed_words("uncap the old well", "uncapped the old well", "uncapping the old well")
+  :ration  => deed_words("ration the town", "rationed the town", "rationing the town")
+  :filters => deed_words("scour the filters", "scoured the filters", "scouring the filters")
+  :bell    => deed_words("ring the works bell", "rang the works bell", "ringing the works bell")
+  :ice     => deed_words("make ice for sale", "made ice for sale", "making ice")
+}
+
+pub data SignWords { noun: Str, news: Str }
+
+fn sign_words(noun: Str, news: Str) -> SignWords { SignWords { noun, news } }
+
+pub table of_sign(sign: Sign) -> SignWords {
+  :knocking  => sign_words("the knocking", "The pipes knocked all night.")
+  :rust      => sign_words("brown water", "Every tap in town ran brown.")
+  :flood     => sign_words("the flood", "The cellar flooded to the knee.")
+  :eels      => sign_words("eels", "There were eels in the mains.")
+  :fountain  => sign_words("the fountain", "The dry fountain played, and trippers came.")
+  :sweetness => sign_words("sweet water", "The water came up cold and sweet.")
+  :brimming  => sign_words("a full tower", "The tower filled to the brim.")
+}
+
+// A custom as it's written in the handbook, and in a note that preserves it.
+pub fn rule(belief: Belief) -> Text {
+  if belief.deed == :valve and belief.is_taboo() { return "Do not touch the valve." }
+  "{if belief.is_taboo() { "Never" } else { "Always" }} {of_deed(belief.deed).order}."
+}
+
+// What the staff think that the deed does, as in "brings eels".
+pub fn supposed_effect(belief: Belief) -> Text {
+  noun = of_sign(belief.sign).noun
+  if belief.link == :brings { "brings {noun}" } else { "keeps {noun} away" }
+}
+
+// These phrases are all ASCII.
+pub fn capitalized(phrase: Str) -> Text {
+  if phrase.is_empty() { return "" }
+  phrase[..1].upper_ascii() + phrase[1..]
+}
+
+// Joins phrases as in "a, b and c".
+pub fn listed(phrases: [Text]) -> Text {
+  last = phrases.last() else return ""
+  if phrases.size == 1 { return last }
+  "{phrases[..phrases.size - 1].join(", ")} and {last}"
+}
+
+expect rule(Belief { deed: :bell, link: :brings, sign: :eels }) == "Never ring the works bell."
+expect rule(Belief { deed: :valve, link: :wards_off, sign: :eels }) == "Always turn the valve."
+expect listed(["a", "b", "c"]) == "a, b and c" and listed(["a"]) == "a"
