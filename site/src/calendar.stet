@@ -16,5 +16,5 @@ pub fn sign_year(turn: Int) -> Int { deed_year(turn) + 1 }
 // The staff are numbered in the order that they're hired. The eldest retires with each keeper.
 pub fn is_on_crew(member: Int, keeper: Int) -> Bool { keeper <= member < keeper + crew_size }
 
-// The crew take turns at the watch.
-pub fn on_watch(turn: Int) -> Int { keeper_at(turn) + turn % crew_size }
+// The two juniors take turns at the night watch, which is when the pipes are heard.
+pub fn on_watch(turn: Int) -> Int { keeper_at(turn) + 1 + turn % 2 }

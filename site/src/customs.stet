@@ -39,19 +39,17 @@ pub fn confidence(confirmations: u8, failures: u8) -> Int {
 pub table Stage | price: Int {
   hunch         | 1
   habit         | 2
-  rule          | 3
-  ritual        | 5
+  ritual        | 4
 }
 
 pub table stage_at(percent: Int) -> Stage {
-  0..=54  => :hunch
-  55..=69 => :habit
-  70..=79 => :rule
+  0..=59  => :hunch
+  60..=74 => :habit
   else    => :ritual
 }
 
 // Below this confidence, the staff give a custom up.
-pub const least_confidence = 34
+pub const least_confidence = 30
 
 // A confirmation never weakens a custom or cheapens defiance, and a failure never does the reverse.
 pub proof fn confidence_follows_the_count(confirmations: u8, failures: u8, more: u8) {

@@ -23,14 +23,16 @@ test "a taboo is defied by doing its deed, and a rite by passing it over" {
   expect turns.map(turn => bell_wards_off_eels.is_defied_by(turn)) == [false, true]
 }
 
-test "four confirmations in a row harden a hunch into a ritual" {
+test "three confirmations in a row harden a hunch into a ritual" {
   percents = [u8(1), 2, 3, 4].map(count => confidence(count, 0))
   expect percents == [50, 66, 75, 80]
-  expect percents.map(stage_at) == [:hunch, :habit, :rule, :ritual]
+  expect percents.map(stage_at) == [:hunch, :habit, :ritual, :ritual]
 }
 
-test "a custom is given up once its failures match its confirmations, if it has only one" {
+test "a hunch survives one failure, but not two" {
   hunch = Custom { id: 0, belief: bell_brings_eels, born: 0, until: 1, witness: 0 }
-  expect hunch.judged_by(lull(:bell, [])).fate == :disproved
+  shaken = hunch.judged_by(lull(:bell, []))
+  expect shaken.is_standing() and shaken.confidence() == 33
+  expect shaken.judged_by(lull(:bell, [])).fate == :disproved
   expect Custom { ..hunch, confirmations: 2 }.judged_by(lull(:bell, [])).confidence() == 50
 }

@@ -6,6 +6,8 @@ pub const top_level = 20
 pub const enough_water = 8
 
 const people_per_level = 50
+const spring_water = 2
+const people_per_draw = 5000
 
 pub type Level = Int where 0 <= it <= top_level
 
@@ -21,6 +23,12 @@ pub fn Effect.plus(self, other: Effect) -> Effect {
 }
 
 pub data Gauges { water: Level = 11, money: Level = 10, goodwill: Level = 10, people: Int = 4000 }
+
+// What every turn brings, whatever the keeper does. The springs and the rates come in, and the town
+// draws more water as it grows.
+pub fn Gauges.upkeep(self) -> Effect {
+  Effect { water: spring_water - @people / people_per_draw, money: 1 }
+}
 
 // How much money and goodwill an effect needs, beyond what there is.
 pub fn Gauges.shortfall(self, effect: Effect) -> Int {

@@ -13,3 +13,8 @@ test "a gauge stops at each end of its dial" {
   after = Gauges { people: 100 }.after(Effect { water: -30, money: 30 })
   expect after == Gauges { water: 0, money: 20, goodwill: 10, people: 0 }
 }
+
+test "a larger town draws more of the springs" {
+  draws = [4999, 5000, 15_000].map(people => Gauges { people }.upkeep().water)
+  expect draws == [2, 1, -1]
+}

@@ -33,7 +33,7 @@ test "a custom descends from the one that steered the keeper to it" {
 }
 
 test "a disproved custom is the parent of the one that replaces it" {
-  lore = lore_of([(:bell, [:eels]), (:bell, [:fountain])])
+  lore = lore_of([(:bell, [:eels]), (:bell, []), (:bell, [:fountain])])
   expect lore.customs.map(custom => (custom.fate, custom.parent))
     == [(:disproved, none), (:standing, some(0))]
 }
@@ -50,9 +50,9 @@ test "a full handbook has room only for the valve" {
 
 test "a custom leaves with its witness, unless it's written down or has become a ritual" {
   var lore = lore_of([(:bell, [:eels]), (:clamp, [:eels])])
-  lore.change_keeper([], 1)
+  lore.change_keeper([], 2)
   expect lore.customs.map(custom => custom.fate) == [:forgotten, :standing]
-  lore.change_keeper([:clamp], 2)
+  lore.change_keeper([:clamp], 3)
   expect lore.customs[1].fate == :standing
 
   var hardened = lore_of([(:bell, [:eels]), (:bell, [:eels]), (:bell, [:eels]), (:bell, [:eels])])

@@ -18,7 +18,7 @@ test "an order that keeps every custom costs only what its deed does" {
 
 test "each custom that's defied is paid for at its own stage" {
   orders = Orders { response: :relay, turns_valve: true }
-  expect orders.cost(:leak, handbook) == Effect { water: 2, money: -4, goodwill: -5 - 2 - 1 }
+  expect orders.cost(:leak, handbook) == Effect { water: 2, money: -4, goodwill: -4 - 2 - 1 }
 }
 
 test "a trial costs a fee, and excuses only the custom that's on trial" {

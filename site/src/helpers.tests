@@ -1,0 +1,45 @@
+// A game on works no. 2 that's been worked out by hand, for the tests to share. There,
+//
+//     the clamp brings the knocking after 2 turns    the valve brings brown water after 2
+//     the books bring the flood after 4              eels come by themselves every 7
+//     oatmeal brings the fountain after 3            the pumps bring sweet water after 4
+//     the valve brings a full tower after 4
+import ./century { Century, Move }
+import ./events { Deed }
+import ./notes { Note }
+import ./orders { Orders }
+
+pub const works = 2
+
+pub fn meet(response: Deed) -> Move { :meet(Orders { response }) }
+
+pub fn hand_over(lines: List<Text>) -> Move {
+  :hand_over(Note.from(lines) else panic("those lines aren't a note"))
+}
+
+// The signs that follow are eels, nothing, brown water, nothing and a full tower.
+pub fn first_term() -> List<Move> {
+  [
+    :meet(Orders { response: :bell, turns_valve: true }),
+    meet(:lunch),
+    meet(:pumps),
+    meet(:ration),
+    meet(:clamp),
+  ]
+}
+
+// After the first term, every keeper takes the middle response and leaves the valve alone.
+pub fn whole_century() -> List<Move> {
+  var moves = first_term(), game = century.replay(works, moves)
+  loop {
+    move = match game.phase() {
+      :trouble(trouble) => meet(trouble.responses()[1])
+      :handover =>
+        hand_over(["Keeper {game.keeper()} was here.", "Always ration the town.", "Bye."])
+      :ended => return moves
+    }
+
+    expect game.play(move)
+    moves.push(move)
+  }
+}
