@@ -1,0 +1,28 @@
+// The first screen.
+import ../century { Century }
+import ../picture/scene { Scene }
+
+pub view Title() {
+  var is_turning = false
+
+  <main class="title">
+    <hgroup>
+      <p class="dates">"Borough Waterworks · 1900–2000"</p>
+      <h1>"Do Not Touch the " <em>"Valve"</em></h1>
+    </hgroup>
+    <Scene game={Century(2)} is_turning={@is_turning} on.grip={@is_turning = not @is_turning}/>
+    <div class="pitch">
+      <p>
+        "You are ten keepers, one after another, and each may leave the next only three lines. "
+        "The pipes take years to answer. The staff blame whatever you did last. "
+        <strong>
+          if @is_turning {
+            "And you’ve touched it already."
+          } else {
+            "Nobody knows what the valve does."
+          }
+        </strong>
+      </p>
+    </div>
+  </main>
+}
