@@ -1,6 +1,10 @@
 // Do Not Touch the Valve. README.md says where to find each part.
+import ./session
+import ./views/office { Office }
 import ./views/title { Title }
 
 view Page() {
-  <div class="page light"><Title/></div>
+  <div class="page light">
+    if session.works is none { <Title/> } else { <Office/> }
+  </div>
 }

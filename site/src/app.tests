@@ -1,4 +1,5 @@
-import test_tabs { css, open_tab }
+import test_tabs { css, open_tab, wait }
+import ./helpers { choose, first_term, open_game, readings }
 
 with test_tabs
 
@@ -7,4 +8,76 @@ test "the first screen notices if the valve is touched" {
   expect tab.is_visible("Nobody knows what the valve does.")
   tab.click(css(".valve"))
   expect tab.is_visible("And you’ve touched it already.")
+}
+
+test "a century can't begin without a works number" {
+  tab = open_tab("/")
+  for mistake in ["", "0", "10000", "two"] {
+    tab.type("Works no.", mistake)
+    expect tab.is_disabled("Begin the century")
+  }
+}
+
+test "an order moves the year, the gauges and their needles, and lasts through a reload" {
+  tab = open_tab("/")
+  tab.type("Works no.", "2")
+  tab.click("Begin the century")
+  expect readings(tab) == ["11", "10", "10", "4,000"]
+  choose(tab, :bell)
+  choose(tab, :books)
+  tab.reload()
+  expect tab.texts(css(".trouble h2")) == ["1904: Drought"]
+  expect readings(tab) == ["13", "13", "10", "4,400"]
+  expect (tab.attribute(css(".dial:first-child .needle"), "style") else "").contains("36deg")
+}
+
+test "a double click gives one order" {
+  tab = open_game(first_term()[..2])
+  tab.double_click(css("#response-pumps"))
+  wait(1s)
+  expect tab.texts(css(".year")) == ["1906"]
+}
+
+test "each response shows its whole cost, and the customs that it defies" {
+  tab = open_game(first_term()[..3])
+  expect tab.texts(css("#response-pumps .change")) == ["−3 money", "−1 goodwill"]
+  expect tab.texts(css(".defies")) == ["Defies “Never drive the pumps.”"]
+  tab.click("Turn the valve as well")
+  expect tab.texts(css("#response-pumps .change")) == ["−3 money", "−5 goodwill"]
+  expect tab.texts(css("#response-well .defies")) == ["Defies “Do not touch the valve.”"]
+  choose(tab, :pumps)
+  expect readings(tab) == ["14", "6", "8", "4,900"]
+}
+
+test "the wheel and the switch are one control, which springs back each year" {
+  tab = open_game([])
+  tab.click(css(".valve"))
+  expect tab.is_checked("Turn the valve as well") and tab.count(css(".wheel.turning")) == 1
+  choose(tab, :bell)
+  expect not tab.is_checked("Turn the valve as well") and tab.count(css(".wheel.turning")) == 0
+}
+
+test "two tabs play one game, and an order that's half given doesn't carry into another year" {
+  first = open_game([])
+  second = open_tab("/")
+  second.click("Turn the valve as well")
+  choose(first, :bell)
+  expect second.texts(css(".year")) == ["1902"] and not second.is_checked("Turn the valve as well")
+  choose(second, :lunch)
+  expect first.texts(css(".year")) == ["1904"]
+}
+
+test "a save that can't be read leads to the first screen" {
+  tab = open_tab("/")
+  tab.store(:local, "century", `{"works":2,"moves":[{"hand_over":{"lines":["only one"]}}]}`)
+  tab.reload()
+  expect tab.is_visible("Begin the century")
+}
+
+test "the game goes on when the browser has no room to save it" {
+  tab = open_game([])
+  tab.set_storage_full(true)
+  choose(tab, :bell)
+  choose(tab, :lunch)
+  expect tab.texts(css(".year")) == ["1904"]
 }

@@ -1,4 +1,5 @@
 // One game, from the first keeper to the last. Only `play` changes it.
+import json { Json }
 import random
 import ./calendar { keeper_at, keeper_count, turn_count, turns_per_keeper }
 import ./customs { Custom }
@@ -13,6 +14,8 @@ import ./plumbing { Plumbing }
 pub const thanks_for_a_line = 2
 
 pub type Move = meet(Orders) | drop(Deed) | analyze(Sign) | hand_over(Note)
+pub Move is Json
+
 pub type Phase = trouble(Trouble) | handover | ended
 
 // A sign that a keeper sent to the analyst, and the turn in which it showed.

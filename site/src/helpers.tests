@@ -4,10 +4,13 @@
 //     the books bring the flood after 4              eels come by themselves every 7
 //     oatmeal brings the fountain after 3            the pumps bring sweet water after 4
 //     the valve brings a full tower after 4
+import json
+import test_tabs { BrowserTab, css, open_tab, wait }
 import ./century { Century, Move }
 import ./events { Deed }
 import ./notes { Note }
 import ./orders { Orders }
+import ./session { Save }
 
 pub const works = 2
 
@@ -43,3 +46,20 @@ pub fn whole_century() -> List<Move> {
     moves.push(move)
   }
 }
+
+// Opens the page on a saved game that has these moves.
+pub fn open_game(moves: List<Move>) -> BrowserTab {
+  tab = open_tab("/")
+  tab.store(:local, "century", json.encode(Save { works, moves }))
+  tab.reload()
+  tab
+}
+
+// Meets the year's trouble, and waits until the page will take another order.
+pub fn choose(tab: BrowserTab, deed: Deed) {
+  tab.click(css("#response-{deed.name}"))
+  wait(1s)
+}
+
+// The figures for water, money, goodwill and the town.
+pub fn readings(tab: BrowserTab) -> List<Text> { tab.texts(css(".gauges dd")) }

@@ -6,3 +6,8 @@ h1 em { color: #ff7a5c }
 .pitch { display: flex; flex-wrap: wrap; gap: 1rem 2.5rem; align-items: center; justify-content: center }
 .pitch > p { flex: 1 1 22rem; font-size: 1.2rem; line-height: 1.4 }
 .pitch strong { display: block; color: var(--brass) }
+form { display: grid; gap: 0.4rem; justify-items: center; width: 16rem }
+form button { width: 100%; height: 3rem; font-size: 1.2rem }
+label { display: flex; gap: 0.5rem; align-items: center; color: var(--paper) }
+input { width: 5rem; color: var(--ink); background: var(--paper); text-align: center }
+small { color: var(--paper); opacity: 0.8 }

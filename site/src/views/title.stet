@@ -1,9 +1,11 @@
 // The first screen.
 import ../century { Century }
 import ../picture/scene { Scene }
+import ../session { WorksNumber, most_works }
 
 pub view Title() {
   var is_turning = false
+  var works: WorksNumber? = 1 + Random.below(most_works)
 
   <main class="title">
     <hgroup>
@@ -23,6 +25,17 @@ pub view Title() {
           }
         </strong>
       </p>
+      <form on.submit={session.begin(@works else return)}>
+        <button class="primary" disabled={@works is none}>"Begin the century"</button>
+        <label>"Works no." <input inputmode="numeric" value={edit @works}/></label>
+        <small>
+          if @works is none {
+            "Choose a number from 1 to {most_works}."
+          } else {
+            "Each number hides its own plumbing."
+          }
+        </small>
+      </form>
     </div>
   </main>
 }
