@@ -2,7 +2,7 @@
 import json { Json }
 import storage
 import ./century { Move }
-import ./events { Deed }
+import ./events { Deed, Sign }
 import ./orders { Orders }
 
 pub const most_works = 9999
@@ -51,3 +51,5 @@ pub action meet(response: Deed) {
   if play(:meet(orders_with(response))) { clear_orders() }
   await sleep(500ms)
 }
+
+pub fn analyze(sign: Sign) { _ = play(:analyze(sign)) }

@@ -1,7 +1,9 @@
 // The screen on which the century is played.
 import ../picture/scene { Scene }
 import ../session
+import ./logbook { Logbook }
 import ./masthead { Masthead }
+import ./report { Report }
 import ./trouble { TroubleCard }
 
 pub view Office() {
@@ -14,7 +16,11 @@ pub view Office() {
           is_turning={session.turns_valve}
           on.grip={session.toggle_valve()}
         />
+        <Report/>
         if session.game.phase() is :trouble(trouble) { <TroubleCard trouble={trouble}/> }
+      </div>
+      <div class="papers">
+        <Logbook game={session.game}/>
       </div>
     </main>
   </div>

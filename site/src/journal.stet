@@ -1,0 +1,66 @@
+// What a keeper can learn in their own term, put into sentences. None of it reaches the next keeper
+// unless it's written in the note.
+import ./calendar { deed_year, first_turn_of, sign_year }
+import ./century { Century }
+import ./customs { Custom, confidence, stage_at }
+import ./events { Sign, Turn }
+import ./phrases { listed, rule }
+import ./stories { staff_name }
+
+pub data Entry { key turn: Int, deeds: Text, signs: List<Sign> }
+
+pub fn logbook(game: Century) -> List<Entry> {
+  claim every entry in result { entry.turn >= first_turn_of(game.keeper()) }
+
+  var entries = List<Entry>()
+  for turn in first_turn_of(game.keeper())..game.turn() {
+    past = game.lore.turns[turn]
+    deeds = listed(past.deeds.map(deed => Text(phrases.of_deed(deed).done)))
+    entries.push(Entry { turn, deeds: "I {deeds}.", signs: past.signs })
+  }
+
+  entries
+}
+
+// The analyst is never wrong, but gives only a year. The deed has to be looked up or remembered.
+pub fn finding(game: Century) -> Text? {
+  sample = try game.sample_of(game.keeper())
+  noun = phrases.of_sign(sample.sign).noun
+  match game.plumbing.law(sample.sign) {
+    :siphon(period) => "Analyst: expect {noun} every {2 * period} years, whatever you do."
+    :pipe(_, delay) => {
+      (seen, caused) = (sign_year(sample.turn), deed_year(sample.turn - delay))
+      "Analyst: whatever brought {noun} in {seen} was done in {caused}."
+    }
+  }
+}
+
+// What the staff made of the latest turn.
+pub fn gossip(game: Century) -> List<Text> {
+  latest = game.lore.turns.last() else return []
+  game.lore.customs
+    .filter(custom => custom.until == game.turn())
+    .filter_map(custom => remark(custom, latest))
+}
+
+fn remark(custom: Custom, latest: Turn) -> Text? {
+  quoted = "“{rule(custom.belief)}”"
+  if custom.until == custom.born + 1 {
+    doing = phrases.of_deed(custom.belief.deed).doing
+    theory = "{doing} {phrases.supposed_effect(custom.belief)}"
+    return "{staff_name(custom.witness)} is sure that {theory}. New custom: {quoted}"
+  }
+
+  if custom.fate == :disproved { return "Failed once too often, and given up: {quoted}" }
+
+  // The latest mark is taken off again, to find the stage that the custom was at before.
+  var confirmations = custom.confirmations, failures = custom.failures
+  if custom.belief.is_confirmed_by(latest) { confirmations -= 1 }
+  if custom.belief.is_failed_by(latest) { failures -= 1 }
+  before = stage_at(confidence(confirmations, failures))
+  now = custom.stage()
+  if now.price > before.price { return "Hardened into a {now.name}: {quoted}" }
+  if now.price < before.price { return "Shaken, and now only a {now.name}: {quoted}" }
+  if latest.tested != custom.belief.deed { return none }
+  "{if failures < custom.failures { "Failed" } else { "Passed" }} its trial: {quoted}"
+}

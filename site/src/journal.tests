@@ -1,0 +1,41 @@
+import ./century { Move, replay }
+import ./helpers { first_term, hand_over, meet, works }
+import ./orders { Orders }
+
+fn gossip_after(moves: List<Move>) -> List<Text> { gossip(replay(works, moves)) }
+
+test "the staff talk of new customs, and of those that harden" {
+  expect gossip_after([]).is_empty()
+  expect gossip_after(first_term()[..2]) == [
+    "Hardened into a habit: “Do not touch the valve.”",
+    "Albie is sure that the long lunch keeps eels away. New custom: “Always serve a long lunch.”",
+  ]
+}
+
+test "the staff report a trial's outcome" {
+  trial = Move.meet(Orders { response: :pumps, trial: :lunch })
+  expect gossip_after(first_term()[..2] + [trial])
+    .has("Failed its trial: “Always serve a long lunch.”")
+
+  again = Move.meet(Orders { response: :ration, trial: :lunch })
+  expect gossip_after(first_term()[..2] + [trial, again])
+    .has("Failed once too often, and given up: “Always serve a long lunch.”")
+}
+
+test "a ritual that fails is shaken" {
+  defiance = Move.meet(Orders { response: :ration, turns_valve: true })
+  expect gossip_after(first_term()[..3] + [defiance])[0]
+    == "Shaken, and now only a habit: “Do not touch the valve.”"
+}
+
+test "the analyst knows a siphon when she sees one" {
+  game = replay(works, first_term()[..1] + [Move.analyze(:eels)])
+  expect finding(game) == "Analyst: expect eels every 14 years, whatever you do."
+}
+
+test "the logbook and the analyst's finding leave with their keeper" {
+  moves = first_term() + [Move.analyze(:brimming), hand_over(["a", "b", "c"]), meet(:relay)]
+  game = replay(works, moves)
+  expect logbook(game) == [Entry { turn: 5, deeds: "I relaid the main.", signs: [] }]
+  expect finding(game) is none
+}

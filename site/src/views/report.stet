@@ -1,0 +1,54 @@
+// What the pipes did after the keeper's latest order, and what the staff made of it.
+import icons { Icon }
+import ../calendar { sign_year }
+import ../events { Sign }
+import ../journal
+import ../phrases
+import ../session
+import ./symbols { Changes, sign_icon }
+
+pub view Report() {
+  live latest = journal.logbook(session.game).last()
+
+  <section class="paper report" aria-label="What happened next" aria-live="polite">
+    if @latest is some(entry) {
+      <div class="news" key={entry.turn}>
+        <h2 class="caption">"{sign_year(entry.turn)}: what happened next"</h2>
+        for sign in entry.signs { <Happening sign={sign}/> }
+        if entry.signs.is_empty() { <p class="happening">"The pipes kept their own counsel."</p> }
+        for remark in journal.gossip(session.game) { <p class="gossip">{remark}</p> }
+      </div>
+    } else {
+      <div class="news">
+        <h2 class="caption">"A clean page"</h2>
+        <p>
+          "You have five decisions to make, two years apart. Whatever the pipes do next, the staff "
+          "will put down to you. The real cause will be five to nine years old, if there is one."
+        </p>
+      </div>
+    }
+  </section>
+}
+
+view Happening(sign: Sign) {
+  <div class="happening" class.welcome={sign.is_welcome} class.unwelcome={not sign.is_welcome}>
+    <Icon name={sign_icon(sign)}/>
+    <strong>{phrases.of_sign(sign).news}</strong>
+    <Changes effect={sign.effect()}/>
+    if session.game.can_analyze(sign) {
+      <button
+        class="small end"
+        aria-label="Ask the analyst about {phrases.of_sign(sign).noun}"
+        on.click={session.analyze(sign)}
+      >
+        <Icon name={icons.microscope}/>
+        "Ask the analyst"
+      </button>
+    }
+  </div>
+  if session.game.samples.last() is some(sample) {
+    if sample.sign == sign and sample.turn == session.game.turn() - 1 {
+      <p class="finding">{journal.finding(session.game) else ""}</p>
+    }
+  }
+}

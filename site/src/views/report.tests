@@ -1,0 +1,37 @@
+import test_tabs { css }
+import ../helpers { choose, first_term, open_game }
+
+with test_tabs
+
+test "the report has the sign, its cost and the staff's theory" {
+  tab = open_game(first_term()[..1])
+  expect tab.texts(css(".happening strong")) == ["There were eels in the mains."]
+  expect tab.texts(css(".happening .change")) == ["−2 water"] and tab.count(css(".eel")) > 0
+  expect tab.texts(css(".gossip"))
+    == ["Maud is sure that turning the valve brings eels. New custom: “Do not touch the valve.”"]
+
+  choose(tab, :lunch)
+  expect tab.is_visible("The pipes kept their own counsel.") and tab.count(css(".eel")) == 0
+}
+
+test "the logbook has each deed and sign in its own year" {
+  expect open_game(first_term()[..3]).texts(css(".logbook li")) == [
+    "1900 I turned the valve and rang the works bell.",
+    "1901 Eels",
+    "1902 I served a long lunch.",
+    "1904 I drove the pumps.",
+    "1905 Brown water",
+  ]
+}
+
+test "the analyst dates one sign, and won't come again" {
+  tab = open_game(first_term()[..3])
+  tab.click("Ask the analyst about brown water")
+  finding = "Analyst: whatever brought brown water in 1905 was done in 1900."
+  expect tab.texts(css(".finding")) == [finding, finding]
+
+  choose(tab, :ration)
+  choose(tab, :clamp)
+  expect tab.is_visible("The tower filled to the brim.") and tab.count(css(".report button")) == 0
+  expect tab.texts(css(".finding")) == [finding]
+}
