@@ -58,3 +58,6 @@ h1, h2, h3, p { margin: 0 }
 @media (prefers-reduced-motion: reduce) {
   *, ::before, ::after { animation: none !important; transition: none !important }
 }
+
+dialog { background: var(--paper); color: var(--ink) }
+dialog::backdrop { background: #0b1718cc }

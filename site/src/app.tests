@@ -22,6 +22,8 @@ test "an order moves the year, the gauges and their needles, and lasts through a
   tab = open_tab("/")
   tab.type("Works no.", "2")
   tab.click("Begin the century")
+  expect tab.texts(css("dialog .letter li")).last() == "Do not touch the valve."
+  tab.click("Take the keys")
   expect readings(tab) == ["11", "10", "10", "4,000"]
   choose(tab, :bell)
   choose(tab, :books)
@@ -60,6 +62,7 @@ test "the wheel and the switch are one control, which springs back each year" {
 test "two tabs play one game, and an order that's half given doesn't carry into another year" {
   first = open_game([])
   second = open_tab("/")
+  second.click("Take the keys")
   second.click("Turn the valve as well")
   choose(first, :bell)
   expect second.texts(css(".year")) == ["1902"] and not second.is_checked("Turn the valve as well")

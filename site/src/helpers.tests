@@ -52,6 +52,7 @@ pub fn open_game(moves: List<Move>) -> BrowserTab {
   tab = open_tab("/")
   tab.store(:local, "century", json.encode(Save { works, moves }))
   tab.reload()
+  if tab.is_visible("Take the keys") { tab.click("Take the keys") }
   tab
 }
 

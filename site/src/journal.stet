@@ -35,6 +35,13 @@ pub fn finding(game: Century) -> Text? {
   }
 }
 
+// The term's finding and deeds, each as a line that could go in the note.
+pub fn worth_passing_on(game: Century) -> List<Text> {
+  var lines = logbook(game).map(entry => "In {deed_year(entry.turn)} {entry.deeds}")
+  if finding(game) is some(found) { lines.insert(0, found) }
+  lines
+}
+
 // What the staff made of the latest turn.
 pub fn gossip(game: Century) -> List<Text> {
   latest = game.lore.turns.last() else return []

@@ -1,5 +1,7 @@
 import ./century { Move, replay }
+import ./events { Deed }
 import ./helpers { first_term, hand_over, meet, works }
+import ./notes { longest_line }
 import ./orders { Orders }
 
 fn gossip_after(moves: List<Move>) -> List<Text> { gossip(replay(works, moves)) }
@@ -38,4 +40,9 @@ test "the logbook and the analyst's finding leave with their keeper" {
   game = replay(works, moves)
   expect logbook(game) == [Entry { turn: 5, deeds: "I relaid the main.", signs: [] }]
   expect finding(game) is none
+}
+
+test "the longest logbook entry fits on a line of the note" {
+  lengths = Deed.all.map(deed => phrases.of_deed(deed).done.size).sorted().reversed()
+  expect "In 1900 I turned the valve,  and .".size + lengths[0] + lengths[1] <= longest_line
 }

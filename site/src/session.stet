@@ -1,7 +1,9 @@
 // The game in progress. Only its moves are saved, and all the rest is worked out from them.
 import json { Json }
 import storage
+import ./calendar { first_turn_of }
 import ./century { Move }
+import ./draft
 import ./events { Deed, Sign }
 import ./orders { Orders }
 
@@ -21,9 +23,22 @@ pub live game = century.replay(@works else 1, @saved.value.moves)
 // This is only an intention, until the keeper meets the year's trouble.
 pub var turns_valve = false
 
+// A keeper is shown the note before their first turn, until they take the keys.
+var key_holder: Int? = none
+
+pub live is_arriving =
+  @game.turn() == first_turn_of(@game.keeper()) and @key_holder != @game.keeper()
+
+pub fn take_keys() { @key_holder = @game.keeper() }
+
 fn clear_orders() { @turns_valve = false }
 
-pub fn begin(number: WorksNumber) { @saved.set(Save { works: number }) }
+pub fn begin(number: WorksNumber) {
+  @saved.set(Save { works: number })
+  @key_holder = none
+  clear_orders()
+  draft.clear()
+}
 
 // Saves a move, unless the rules refuse it or another tab has moved first.
 fn play(move: Move) -> Bool {
@@ -53,3 +68,8 @@ pub action meet(response: Deed) {
 }
 
 pub fn analyze(sign: Sign) { _ = play(:analyze(sign)) }
+
+pub fn hand_over() {
+  note = draft.note else return
+  if play(:hand_over(note)) { draft.clear() }
+}

@@ -1,12 +1,25 @@
 // The screen on which the century is played.
 import ../picture/scene { Scene }
 import ../session
+import ./handover { Handover, Jottings }
+import ./letter { Arrival, Letter }
 import ./logbook { Logbook }
 import ./masthead { Masthead }
 import ./report { Report }
 import ./trouble { TroubleCard }
 
+action take_keys() {
+  skip if running
+
+  session.take_keys()
+  await next_draw()
+  Window.focus("desk")
+}
+
 pub view Office() {
+  live keeper = session.game.keeper()
+  live note = session.game.inherited_note()
+
   <div class="office">
     <Masthead game={session.game}/>
     <main>
@@ -17,11 +30,23 @@ pub view Office() {
           on.grip={session.toggle_valve()}
         />
         <Report/>
-        if session.game.phase() is :trouble(trouble) { <TroubleCard trouble={trouble}/> }
+        if session.game.phase() is :trouble(trouble) {
+          <TroubleCard trouble={trouble}/>
+          <Jottings/>
+        } else {
+          <Handover/>
+        }
       </div>
       <div class="papers">
+        <section class="paper" aria-label="The note you found">
+          <h2 class="caption">"The note you found"</h2>
+          <Letter note={@note} keeper={@keeper}/>
+        </section>
         <Logbook game={session.game}/>
       </div>
     </main>
+    if session.is_arriving {
+      <Arrival note={@note} keeper={@keeper} on.close={take_keys()}/>
+    }
   </div>
 }

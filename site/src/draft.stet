@@ -1,0 +1,31 @@
+// The note that the present keeper is writing. It's saved as it's typed.
+import json { Json }
+import storage
+import ./notes { Note, line_count }
+
+data Draft { lines: List<Text> = ["", "", ""] } where lines.size == line_count
+Draft is Json
+
+live saved = storage.slot("draft", Draft {})
+
+pub live lines = @saved.value.lines
+pub live note = Note.from(@lines)
+pub live blank_count = @lines.count(line => line.is_blank())
+
+pub fn write(position: Int, text: Str) { @saved.change(draft => draft.lines[position] = text) }
+
+// Puts the text on the first blank line, if there is one.
+pub fn add(text: Str) {
+  write(@lines.find_where(line => line.is_blank()) else return, text)
+}
+
+// Rubs out the text if it's there, and otherwise adds it.
+pub fn toggle(text: Str) {
+  if @lines.find_where(line => line == text) is some(position) {
+    write(position, "")
+  } else {
+    add(text)
+  }
+}
+
+pub fn clear() { @saved.set(Draft {}) }
