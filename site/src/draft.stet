@@ -1,6 +1,7 @@
 // The note that the present keeper is writing. It's saved as it's typed.
 import json { Json }
 import storage
+import ./customs { Belief }
 import ./notes { Note, line_count }
 
 data Draft { lines: List<Text> = ["", "", ""] } where lines.size == line_count
@@ -25,6 +26,12 @@ pub fn toggle(text: Str) {
     write(position, "")
   } else {
     add(text)
+  }
+}
+
+pub fn rub_out_rule(belief: Belief) {
+  for position in 0..line_count {
+    if notes.states(@lines[position], belief) { write(position, "") }
   }
 }
 

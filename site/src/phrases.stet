@@ -49,6 +49,38 @@ pub fn supposed_effect(belief: Belief) -> Text {
   if belief.link == :brings { "brings {noun}" } else { "keeps {noun} away" }
 }
 
+// What the staff do about a custom once it has become a ritual.
+pub fn ceremony(belief: Belief) -> Str { ceremony_for(belief.deed, belief.is_taboo()) }
+
+table ceremony_for(deed: Deed, is_taboo: Bool) -> Str {
+  :valve   | true  => "Nobody may point at it, or say its name below stairs."
+  :valve   | false => "The youngest turns it, blindfold, while the others hum."
+  :relay   | true  => "The spades are chained up, facing the valve."
+  :relay   | false => "The first clod is carried down to the valve on a cushion."
+  :clamp   | true  => "Anyone who says “clamp” must walk twice round the valve."
+  :clamp   | false => "Each clamp spends a night beside the valve before it’s used."
+  :oatmeal | true  => "Porridge is not eaten within sight of the valve."
+  :oatmeal | false => "A bowl is left at the valve on Fridays. It is always empty by Monday."
+  :books   | true  => "The ledgers are tied shut, and the valve has the only key."
+  :books   | false => "The accounts are read aloud to the valve each quarter."
+  :engine  | true  => "The engine wears a shroud, so that the valve can’t see it."
+  :engine  | false => "The engine is greeted as the valve’s elder sister."
+  :lunch   | true  => "Visitors fast from the gate, and are searched for sandwiches."
+  :lunch   | false => "A place is laid for the valve, at the head of the table."
+  :pumps   | true  => "The stoker apologizes to the valve for every shovelful."
+  :pumps   | false => "The first coal is touched to the floor before the valve."
+  :well    | true  => "The well is called “the other party”, in case the valve hears."
+  :well    | false => "The first bucket is poured out at the valve’s foot."
+  :ration  | true  => "One tap is left running, so that the valve feels needed."
+  :ration  | false => "Everyone leaves the last inch of their tea for the valve."
+  :filters | true  => "The silt is held to be the valve’s, and is bowed to."
+  :filters | false => "The brushes are paraded past the valve, bristles up."
+  :bell    | true  => "The clapper is kept in a sock, beneath the valve."
+  :bell    | false => "Three strokes for the town, and a soft one for the valve."
+  :ice     | true  => "The valve is given a scarf from October to May."
+  :ice     | false => "The first block is left to melt before the valve, in silence."
+}
+
 // These phrases are all ASCII.
 pub fn capitalized(phrase: Str) -> Text {
   if phrase.is_empty() { return "" }

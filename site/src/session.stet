@@ -3,6 +3,7 @@ import json { Json }
 import storage
 import ./calendar { first_turn_of }
 import ./century { Move }
+import ./customs { Custom, Link }
 import ./draft
 import ./events { Deed, Sign }
 import ./orders { Orders }
@@ -20,8 +21,14 @@ live saved = storage.slot("century", Save {}, on.outside_change: clear_orders())
 pub live works = @saved.value.works
 pub live game = century.replay(@works else 1, @saved.value.moves)
 
-// This is only an intention, until the keeper meets the year's trouble.
+// These are only intentions, until the keeper meets the year's trouble.
 pub var turns_valve = false
+pub var trial: Deed? = none
+
+pub live on_trial = @game.lore.handbook().first_where(custom => custom.belief.deed == @trial)
+
+pub live is_valve_turning =
+  @turns_valve or (@trial == Deed.valve and @on_trial?.belief.link == Link.brings)
 
 // A keeper is shown the note before their first turn, until they take the keys.
 var key_holder: Int? = none
@@ -31,7 +38,10 @@ pub live is_arriving =
 
 pub fn take_keys() { @key_holder = @game.keeper() }
 
-fn clear_orders() { @turns_valve = false }
+fn clear_orders() {
+  @turns_valve = false
+  @trial = none
+}
 
 pub fn begin(number: WorksNumber) {
   @saved.set(Save { works: number })
@@ -57,7 +67,13 @@ pub fn toggle_valve() {
   if @game.phase() is :trouble(_) { @turns_valve = not @turns_valve }
 }
 
-pub fn orders_with(response: Deed) -> Orders { Orders { response, turns_valve: @turns_valve } }
+pub fn toggle_trial(deed: Deed) {
+  @trial = if @trial == deed { none } else { deed }
+}
+
+pub fn orders_with(response: Deed) -> Orders {
+  Orders { response, turns_valve: @turns_valve, trial: @trial }
+}
 
 // The pause keeps a double click from answering the next trouble unread.
 pub action meet(response: Deed) {
@@ -72,4 +88,12 @@ pub fn analyze(sign: Sign) { _ = play(:analyze(sign)) }
 pub fn hand_over() {
   note = draft.note else return
   if play(:hand_over(note)) { draft.clear() }
+}
+
+// The custom may have changed in another tab while the keeper was being asked, and with it its
+// price.
+pub fn drop(custom: Custom) {
+  deed = custom.belief.deed
+  if @game.lore.custom_about(deed) != custom { return }
+  if play(:drop(deed)) and @trial == deed { @trial = none }
 }

@@ -1,6 +1,7 @@
 // The screen on which the century is played.
 import ../picture/scene { Scene }
 import ../session
+import ./handbook { Handbook }
 import ./handover { Handover, Jottings }
 import ./letter { Arrival, Letter }
 import ./logbook { Logbook }
@@ -26,7 +27,7 @@ pub view Office() {
       <div class="desk" id="desk" tabindex="-1">
         <Scene
           game={session.game}
-          is_turning={session.turns_valve}
+          is_turning={session.is_valve_turning}
           on.grip={session.toggle_valve()}
         />
         <Report/>
@@ -37,6 +38,7 @@ pub view Office() {
           <Handover/>
         }
       </div>
+      <div class="rules"><Handbook/></div>
       <div class="papers">
         <section class="paper" aria-label="The note you found">
           <h2 class="caption">"The note you found"</h2>

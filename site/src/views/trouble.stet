@@ -1,6 +1,7 @@
 // The year's trouble, and the three ways to meet it.
 import icons { Icon }
 import ../calendar { deed_year, first_turn_of }
+import ../customs { Belief }
 import ../events { Deed, Trouble }
 import ../orders
 import ../phrases
@@ -26,6 +27,7 @@ pub view TroubleCard(trouble: Trouble) {
       </label>
     </header>
     <p class="telling">{stories.telling(trouble, @keeper, @term.has(trouble))}</p>
+    if session.on_trial is some(custom) { <Trial belief={custom.belief}/> }
     <div class="responses" class.settling={session.meet.running}>
       // The position is the key, so that the focus stays put from one year to the next.
       for position, deed in trouble.responses() key position {
@@ -33,6 +35,18 @@ pub view TroubleCard(trouble: Trouble) {
       }
     </div>
   </section>
+}
+
+view Trial(belief: Belief) {
+  <p class="trial">
+    <b>"On trial: “{phrases.rule(belief)}” "</b>
+    if belief.link == :brings {
+      "You will {phrases.of_deed(belief.deed).order} on purpose, whatever else you choose, "
+    } else {
+      "You may do without it this year, "
+    }
+    "and the staff will watch for {phrases.of_sign(belief.sign).noun}."
+  </p>
 }
 
 // The figures are for the whole order, including the valve and any trial.
