@@ -3,6 +3,7 @@ import ../calendar { deed_year }
 import ../century { Century }
 import ./cellar { Earth, Floodwater, Valve, Vault }
 import ./landscape { Landscape }
+import ./shrine { Congregation, Shrine }
 
 pub view Scene(game: Century, is_turning: Bool, on.grip) {
   live year = deed_year(game.turn())
@@ -24,7 +25,9 @@ pub view Scene(game: Century, is_turning: Bool, on.grip) {
     />
     <Earth/>
     <Vault/>
+    <Shrine handbook={game.lore.handbook()}/>
     <Valve is_turning={is_turning} is_knocking={@signs.has(:knocking)} on.grip={on.grip()}/>
+    <Congregation customs={game.lore.customs}/>
     <Floodwater signs={@signs}/>
   </svg>
 }
