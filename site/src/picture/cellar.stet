@@ -45,7 +45,7 @@ pub view Valve(is_turning: Bool, is_knocking: Bool, on.grip) {
       />
     }
   </g>
-  <g class="valve" transform="translate(400 292)" on.click={on.grip()}>
+  <g class="valve" role="presentation" transform="translate(400 292)" on.click={on.grip()}>
     <circle class="flange" r="24"/>
     <g class="wheel" class.turning={is_turning}>
       <circle r="38" stroke-width="9" fill="transparent"/>

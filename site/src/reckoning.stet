@@ -1,0 +1,78 @@
+// The ending's comparison of what the staff believed with what the pipes really did.
+import ./calendar { first_turn_of }
+import ./century { Century }
+import ./customs { Belief, Custom }
+import ./events { Deed }
+import ./notes
+import ./plumbing { Plumbing }
+
+pub table Verdict | label: Str {
+  lucky           | "True, by luck"
+  wise            | "Wise, for the wrong reason"
+  half_right      | "Half right"
+  idle            | "Nothing in it"
+  backward        | "Exactly backward"
+}
+
+pub fn verdict(belief: Belief, plumbing: Plumbing) -> Verdict {
+  signs = plumbing.signs_from(belief.deed)
+  if signs.is_empty() { return :idle }
+  if belief.link == :brings and signs.has(belief.sign) { return :lucky }
+
+  // A taboo is good advice if its deed does harm, and a rite if its deed does good.
+  helpful = signs.count(sign => sign.is_welcome != belief.is_taboo())
+  if helpful == signs.size { :wise } else if helpful == 0 { :backward } else { :half_right }
+}
+
+// The turn in which the sign behind a custom showed. A ward began in the turn after that.
+pub fn turn_of_sign(custom: Custom) -> Int {
+  if custom.belief.link == :brings { custom.born } else { custom.born - 1 }
+}
+
+pub data Cause { deed: Deed, turn: Int }
+
+// What really brought the sign behind a custom, or none if that was the siphon.
+pub fn true_cause(game: Century, id: Size) -> Cause? {
+  require id < game.lore.customs.size
+
+  // The ending never blames something that wasn't done, or that was done when the staff thought.
+  claim if result is some(cause) {
+    0 <= cause.turn < game.lore.customs[id].born - 1
+      and game.lore.turns[cause.turn].deeds.has(cause.deed)
+  }
+
+  claim (result is none) == (game.plumbing.law(game.lore.customs[id].belief.sign) is :siphon(_))
+
+  custom = game.lore.customs[id]
+  :pipe(deed, delay) = game.plumbing.law(custom.belief.sign) else return none
+  Cause { deed, turn: turn_of_sign(custom) - delay }
+}
+
+// A custom's id, and then those of its parent, its grandparent and so on.
+pub fn lineage(customs: [Custom], id: Size) -> List<Size> {
+  var ids: List<Size> = [id], next = customs[id].parent
+  while next is some(parent) {
+    ids.push(parent)
+    next = customs[parent].parent
+  }
+
+  ids
+}
+
+// The keepers who found this custom's rule in their note, while it stood.
+pub fn heirs(game: Century, custom: Custom) -> List<Int> {
+  var keepers = List<Int>()
+  for keeper, note in game.notes {
+    was_alive = custom.born < first_turn_of(keeper) <= custom.until
+    if was_alive and note.lines.any(line => notes.states(line, custom.belief)) {
+      keepers.push(keeper)
+    }
+  }
+
+  keepers
+}
+
+// The custom that the ending opens on: the one with the longest ancestry, and then the surest.
+pub fn most_notable(customs: [Custom]) -> Size? {
+  customs.max_by(custom => (lineage(customs, custom.id).size, custom.confirmations))?.id
+}

@@ -1,0 +1,37 @@
+import ./century { replay }
+import ./customs { Link }
+import ./events { Sign }
+import ./helpers { first_term, hand_over, whole_century, works }
+
+fn verdict_on(deed: Deed, link: Link, sign: Sign) -> Verdict {
+  verdict(Belief { deed, link, sign }, Plumbing(works))
+}
+
+test "a belief is judged by what its deed really does" {
+  expect verdict_on(:bell, :brings, :eels) == :idle
+  expect verdict_on(:clamp, :brings, :knocking) == :lucky
+  expect verdict_on(:clamp, :brings, :eels) == :wise
+  expect verdict_on(:pumps, :wards_off, :eels) == :wise
+  expect verdict_on(:clamp, :wards_off, :knocking) == :backward
+  expect verdict_on(:pumps, :brings, :rust) == :backward
+  expect verdict_on(:valve, :brings, :eels) == :half_right
+}
+
+test "one turn of the valve is behind three of the first five customs" {
+  game = replay(works, first_term())
+  valve = some(Cause { deed: :valve, turn: 0 })
+  expect List.filled_by(5, id => true_cause(game, id)) == [none, none, valve, valve, valve]
+  expect lineage(game.lore.customs, 3) == [3, 2] and most_notable(game.lore.customs) == 3
+}
+
+test "a note counts for a custom only while the custom stands" {
+  game = replay(works, first_term() + [hand_over(["Always ration the town.", "b", "c"])])
+  expect heirs(game, game.lore.customs[3]) == [1] and heirs(game, game.lore.customs[2]).is_empty()
+
+  // The founder's note has the valve's rule too, but that was before there was any custom.
+  expect heirs(game, game.lore.customs[0]).is_empty()
+
+  // Every note has the rule, but the custom is disproved in the third keeper's term.
+  whole = replay(works, whole_century())
+  expect heirs(whole, whole.lore.customs[3]) == [1, 2]
+}
