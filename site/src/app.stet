@@ -2,12 +2,24 @@
 import widgets/dialog
 import widgets/tooltips
 import ./session
+import ./views/ending { Ending }
 import ./views/office { Office }
 import ./views/title { Title }
 
 view Page() {
   <div class="page light">
-    if session.works is none { <Title/> } else { <Office/> }
+    match session.works {
+      none => <Title/>
+      some(works) if session.game.phase() == :ended => {
+        <Ending
+          game={session.game}
+          works={works}
+          on.again={session.begin(works)}
+          on.leave={session.abandon()}
+        />
+      }
+      some(_) => <Office/>
+    }
     <dialog.ConfirmDialog/>
     <tooltips.Tooltips/>
   </div>

@@ -50,6 +50,8 @@ pub fn begin(number: WorksNumber) {
   draft.clear()
 }
 
+pub fn abandon() { @saved.set(Save {}) }
+
 // Saves a move, unless the rules refuse it or another tab has moved first.
 fn play(move: Move) -> Bool {
   var tried = copy @game

@@ -1,0 +1,127 @@
+// The ending's findings, put into sentences.
+import fields
+import ./calendar { deed_year, sign_year }
+import ./century { Century }
+import ./customs { Custom }
+import ./events { Deed, Sign }
+import ./phrases { capitalized, listed }
+import ./plumbing { Plumbing }
+import ./reckoning
+import ./stories { keeper_name, staff_name }
+
+fn noun(sign: Sign) -> Str { phrases.of_sign(sign).noun }
+fn doing(deed: Deed) -> Str { phrases.of_deed(deed).doing }
+
+// A sign shows in the second year of its turn, so a pipe takes an odd number of years.
+pub fn years_for(delay: Int) -> Int { sign_year(delay) - deed_year(0) }
+
+// What a deed really brings, as in "eels after 5 years".
+pub fn true_effects(plumbing: Plumbing, deed: Deed) -> List<Text> {
+  plumbing.signs_from(deed).filter_map(sign => {
+    :pipe(_, delay) = plumbing.law(sign) else return none
+    some("{noun(sign)} after {years_for(delay)} years")
+  })
+}
+
+pub fn valve_truth(plumbing: Plumbing) -> Text {
+  effects = true_effects(plumbing, :valve)
+  if effects.is_empty() { return "The valve was not connected to anything." }
+  "The valve brought {listed(effects)}."
+}
+
+pub fn valve_record(game: Century) -> Text {
+  match game.lore.turns.count(turn => turn.deeds.has(:valve)) {
+    0 => "In a hundred years, nobody touched it."
+    1 => "In a hundred years, it was turned once."
+    times => "In a hundred years, it was turned {times} times."
+  }
+}
+
+pub table town_name(people: Int) -> Str {
+  0..=999         => "a ghost town"
+  1000..=5999     => "a backwater"
+  6000..=11_999   => "a market town"
+  12_000..=19_999 => "a thriving borough"
+  else            => "a spa city"
+}
+
+pub data LawRow { sign: Text, cause: Text, timing: Text, seen: Int, theories: Text }
+pub LawRow is fields.Fields
+
+pub fn law_row(game: Century, sign: Sign) -> LawRow {
+  (cause, timing) = match game.plumbing.law(sign) {
+    :pipe(deed, delay) => (capitalized(doing(deed)), "{years_for(delay)} years later")
+    :siphon(period) => (Text("A forgotten siphon"), "Every {2 * period} years")
+  }
+
+  var suspects = List<Text>()
+  for custom in game.lore.customs {
+    suspect = Text(doing(custom.belief.deed))
+    is_blamed = custom.belief.sign == sign and custom.belief.link == :brings
+    if is_blamed and not suspects.has(suspect) { suspects.push(suspect) }
+  }
+
+  LawRow {
+    sign: capitalized(noun(sign)),
+    cause,
+    timing,
+    seen: game.lore.turns.count(turn => turn.signs.has(sign)),
+    theories: if suspects.is_empty() { "Nothing" } else { capitalized(listed(suspects)) },
+  }
+}
+
+pub fn origin(custom: Custom) -> Text {
+  belief = custom.belief
+  "In {sign_year(custom.born)}, {staff_name(custom.witness)} decided that {doing(belief.deed)} "
+    + "{phrases.supposed_effect(belief)}."
+}
+
+pub fn descent(game: Century, custom: Custom) -> Text? {
+  parent = game.lore.customs[try custom.parent]
+  relation = if parent.belief.deed == custom.belief.deed {
+    "took the place of"
+  } else {
+    "came of obeying"
+  }
+
+  "It {relation} “{phrases.rule(parent.belief)}”"
+}
+
+pub fn explanation(game: Century, custom: Custom) -> Text {
+  source = match reckoning.true_cause(game, custom.id) {
+    some(cause) => "{doing(cause.deed)} in {deed_year(cause.turn)}"
+    none => "the siphon"
+  }
+
+  ending = if custom.belief.link == :wards_off { ", and it would have passed anyway" } else { "" }
+  year = sign_year(reckoning.turn_of_sign(custom))
+  "What really brought {noun(custom.belief.sign)} in {year} was {source}{ending}."
+}
+
+pub fn deed_truth(plumbing: Plumbing, deed: Deed) -> Text {
+  effects = true_effects(plumbing, deed)
+  if effects.is_empty() {
+    return "{capitalized(doing(deed))} does nothing to the pipes."
+  }
+
+  "{capitalized(doing(deed))} brings {listed(effects)}."
+}
+
+// A custom is disproved by a sign, or its absence. It's dropped or forgotten between turns.
+pub fn last_year(custom: Custom) -> Int {
+  if custom.fate == :disproved { sign_year(custom.until - 1) } else { deed_year(custom.until) }
+}
+
+pub fn career(game: Century, custom: Custom) -> Text {
+  fate = match custom.fate {
+    :standing => "Still a {custom.stage().name}"
+    :disproved => "Given up"
+    :dropped => "Struck out"
+    :forgotten => "Forgotten"
+  }
+
+  count = "{custom.confirmations} confirmed and {custom.failures} failed"
+  writers = reckoning.heirs(game, custom).map(keeper => keeper_name(keeper - 1))
+  written = if writers.is_empty() { "" } else { " Handed down by {listed(writers)}." }
+  "{fate} in {last_year(custom)}, with {count}.{written}"
+}

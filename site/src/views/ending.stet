@@ -1,0 +1,50 @@
+// The last screen, on which the works are dug up.
+import extra/data_table
+import ../century { Century }
+import ../epilogue
+import ../events { Sign }
+import ./letter { Letter }
+
+pub view Ending(game: Century, works: Int, on.again, on.leave) {
+  live customs = game.lore.customs
+
+  <main class="ending">
+    <header>
+      <p class="dates">"2000 · The diggers come to works no. {works}"</p>
+      <h1 tabindex="-1" autofocus>{epilogue.valve_truth(game.plumbing)}</h1>
+      <p class="summary">
+        "{epilogue.valve_record(game)} The staff invented {@customs.size.with_noun("custom", "customs")}, "
+        "and held to {game.lore.handbook().size} at the end. You leave "
+        "{epilogue.town_name(game.gauges.people)} of {game.gauges.people.with_commas()} people."
+      </p>
+    </header>
+    <Laws game={game}/>
+    <section class="notes" aria-label="The notes">
+      <h2>"All that was ever handed down"</h2>
+      <div>
+        for keeper, note in game.notes key keeper { <Letter note={note} keeper={keeper}/> }
+      </div>
+    </section>
+    <footer>
+      <button class="primary" on.click={on.leave()}>"Keep another works"</button>
+      <button on.click={on.again()}>"Keep these again, knowing what you know"</button>
+    </footer>
+  </main>
+}
+
+view Laws(game: Century) {
+  live columns = [
+    data_table.column("sign", "Sign", sortable: false),
+    data_table.column("cause", "True cause", sortable: false),
+    data_table.column("timing", "When", sortable: false),
+    data_table.column("seen", "Times seen", numeric: true),
+    data_table.column("theories", "The staff put it down to", sortable: false),
+  ]
+  live rows = Sign.all.map(sign => epilogue.law_row(game, sign))
+  live table = data_table.table(@rows, row => row.sign, @columns, is_paged: false)
+
+  <section class="paper laws">
+    <h2>"The seven laws, unchanged since 1900"</h2>
+    <data_table.Table table={@table} label="The laws of the plumbing"/>
+  </section>
+}

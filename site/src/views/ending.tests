@@ -1,0 +1,48 @@
+import test_tabs { css }
+import ../helpers { open_game, readings, whole_century }
+
+with test_tabs
+
+test "the last note ends the century, and the ending tells what the valve did" {
+  tab = open_game(whole_century()[..59])
+  for line in 1..=3 { tab.type("Line {line}", "Last words {line}") }
+  tab.click("Leave the note")
+  expect tab.texts(css("h1"))
+    == ["The valve brought brown water after 5 years and a full tower after 9 years."]
+  expect tab.texts(css(".summary")) == [
+    "In a hundred years, it was turned once. The staff invented 19 customs, and held to 6 at the end. You leave a backwater of 4,150 people.",
+  ]
+  expect tab.count(css(".letter")) == 11 and tab.texts(css(".letter li")).last() == "Last words 3"
+  expect tab.texts(css("figcaption")).last() == "Robin Ash, 2000"
+}
+
+test "the table has each law beside what the staff made of it" {
+  tab = open_game(whole_century())
+  cells = tab.texts(css(".laws tbody td, .laws tbody th"))
+  expect cells.size == 35
+  expect cells[5..10]
+    == ["Brown water", "Turning the valve", "5 years later", "1", "Driving the pumps"]
+  expect cells[10..15] == ["The flood", "Opening the books", "9 years later", "0", "Nothing"]
+  expect cells[15..20] == [
+    "Eels",
+    "A forgotten siphon",
+    "Every 14 years",
+    "8",
+    "Turning the valve, ringing the works bell and running the great engine",
+  ]
+}
+
+test "the same works can be kept again from the start" {
+  tab = open_game(whole_century())
+  tab.click("Keep these again, knowing what you know")
+  tab.click("Take the keys")
+  expect tab.texts(css(".trouble h2")) == ["1900: A quiet year"]
+  expect readings(tab) == ["11", "10", "10", "4,000"]
+}
+
+test "another works can be chosen" {
+  tab = open_game(whole_century())
+  tab.click("Keep another works")
+  tab.reload()
+  expect tab.is_visible("Begin the century")
+}
