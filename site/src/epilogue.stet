@@ -84,7 +84,7 @@ pub fn descent(game: Century, custom: Custom) -> Text? {
     "came of obeying"
   }
 
-  "It {relation} “{phrases.rule(parent.belief)}”"
+  "It {relation} no. {parent.id + 1}, “{phrases.rule(parent.belief)}”"
 }
 
 pub fn explanation(game: Century, custom: Custom) -> Text {

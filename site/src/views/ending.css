@@ -10,3 +10,6 @@ h2 { font-size: 1.3rem }
 .notes :global(.letter) { flex: 0 1 19rem }
 .notes :global(.letter:nth-child(3n + 2)) { rotate: 1deg }
 footer { display: flex; flex-wrap: wrap; gap: 0.75rem; justify-content: center; margin-top: 1rem }
+
+.laws { grid-template-columns: minmax(0, 1fr); --background: var(--paper) }
+.laws :global(td) { white-space: normal }

@@ -3,6 +3,7 @@ import extra/data_table
 import ../century { Century }
 import ../epilogue
 import ../events { Sign }
+import ./ancestry { Ancestry }
 import ./letter { Letter }
 
 pub view Ending(game: Century, works: Int, on.again, on.leave) {
@@ -18,6 +19,7 @@ pub view Ending(game: Century, works: Int, on.again, on.leave) {
         "{epilogue.town_name(game.gauges.people)} of {game.gauges.people.with_commas()} people."
       </p>
     </header>
+    <Ancestry game={game}/>
     <Laws game={game}/>
     <section class="notes" aria-label="The notes">
       <h2>"All that was ever handed down"</h2>
@@ -34,10 +36,10 @@ pub view Ending(game: Century, works: Int, on.again, on.leave) {
 
 view Laws(game: Century) {
   live columns = [
-    data_table.column("sign", "Sign", sortable: false),
-    data_table.column("cause", "True cause", sortable: false),
-    data_table.column("timing", "When", sortable: false),
-    data_table.column("seen", "Times seen", numeric: true),
+    data_table.column("sign", "Sign", sortable: false, width: 160),
+    data_table.column("cause", "True cause", sortable: false, width: 220),
+    data_table.column("timing", "When", sortable: false, width: 150),
+    data_table.column("seen", "Times seen", width: 130, numeric: true),
     data_table.column("theories", "The staff put it down to", sortable: false),
   ]
   live rows = Sign.all.map(sign => epilogue.law_row(game, sign))

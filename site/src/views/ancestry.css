@@ -1,0 +1,37 @@
+.ancestry { display: grid; grid-template-columns: minmax(0, 1fr) 22rem; gap: 0.75rem; align-items: start }
+.drawing { grid-template-columns: minmax(0, 1fr); padding: 0.5rem }
+svg { display: block; width: 100%; user-select: none }
+.laid { animation: lay 1.4s 1.2s ease-out backwards }
+.stories, .stories > section { display: grid; grid-template-columns: minmax(0, 1fr); gap: 0.75rem }
+
+.key, .legend, .legend li, label { display: flex; flex-wrap: wrap; gap: 0.2rem 1rem; align-items: center; font-size: 0.85rem }
+.key { justify-content: space-between; padding-inline: 0.4rem }
+label, .legend li { gap: 0.35rem }
+input { width: 7rem }
+.legend li::before { content: ""; width: 1.1rem; box-sizing: border-box }
+.life::before { border-top: 5px solid var(--red) }
+.descent::before { border-top: 2px solid #1a120a }
+.believed::before { border-top: 3px dotted #f0402a }
+.really::before { border-top: 3px solid #0a5fd0 }
+.legend .written::before { width: 9px; height: 13px; border: 2px solid var(--blue-ink); background: #fff }
+.legend .done::before { width: 8px; height: 8px; border: 1px solid; border-radius: 50%; background: #fff }
+
+.stories > .story { gap: 0.4rem; min-height: 21rem; font-size: 0.97rem; line-height: 1.3 }
+.story h2 { font-size: 1.2rem }
+.truth { color: var(--blue-ink); font-weight: 700 }
+.verdict {
+  justify-self: end;
+  margin-top: 0.4rem;
+  padding: 0.15rem 0.6rem;
+  border: 3px double;
+  color: var(--faded-ink);
+  font: 700 0.95rem var(--font-typed);
+  text-transform: uppercase;
+  rotate: -3deg;
+}
+.lucky, .wise { color: var(--green) }
+.backward { color: var(--red) }
+.family { max-height: 19rem; font-size: 0.92rem }
+
+@media (max-width: 64rem) { .ancestry { grid-template-columns: minmax(0, 1fr) } }
+@keyframes lay { from { opacity: 0; translate: 0 -90px } }

@@ -1,0 +1,47 @@
+import test_tabs { css }
+import ../helpers { open_game, whole_century }
+
+with test_tabs
+
+test "a custom's pin tells its story, and points to its real cause" {
+  tab = open_game(whole_century())
+  tab.click(css("#life-4 text"))
+  expect tab.texts(css(".story h2, .story p")) == [
+    "4. Always ration the town.",
+    "In 1907, Albie decided that rationing the town keeps brown water away.",
+    "It came of obeying no. 3, “Never drive the pumps.”",
+    "Given up in 1921, with 1 confirmed and 2 failed. Handed down by Ezra Tull and Agnes Thorne.",
+    "What really brought brown water in 1905 was turning the valve in 1900, and it would have passed anyway.",
+    "Rationing the town does nothing to the pipes.",
+    "Nothing in it",
+  ]
+  expect tab.texts(css(".life.traced")) == ["3", "4"]
+
+  // A year is 5.4 wide, from 200. The valve's row is at 84, and rationing's stroke at 445.
+  expect tab.attribute(css("#life-4 .span"), "d") == "M237 445H313"
+  expect tab.attribute(css("path.really"), "d") == "M200 84L237 445"
+  expect tab.count(css("#life-4 .written")) == 2
+}
+
+test "the drawing has every pipe, deed, custom and descent" {
+  tab = open_game(whole_century())
+  expect tab.texts(css("svg .timing")) == [
+    "5 years later", "5 years later", "9 years later", "every 14 years", "7 years later",
+    "9 years later", "9 years later",
+  ]
+  counts =
+    [".inlet.dead", "circle.done", "g.life", "path.descent"].map(shape => tab.count(css(shape)))
+  expect counts == [8, 51, 19, 13]
+
+  // The knocking comes from the clamp, whose row is at 178.
+  expect (tab.attribute(css("#outlet-knocking .wall"), "d") else "").starts_with("M178 178H752V178")
+}
+
+test "the family tree chooses a custom too, and the tracing paper can be lifted" {
+  tab = open_game(whole_century())
+  tab.click(css("[role=treeitem]", text: "1. Do not touch the valve. 1901"))
+  expect tab.texts(css(".verdict")) == ["Half right"] and tab.texts(css(".life.traced")) == ["1"]
+  expect tab.attribute(css(".cause"), "cy") == "616"
+  tab.type("Tracing paper", "0")
+  expect tab.attribute(css(".overlay"), "opacity") == "0"
+}
