@@ -84,3 +84,28 @@ test "the game goes on when the browser has no room to save it" {
   choose(tab, :lunch)
   expect tab.texts(css(".year")) == ["1904"]
 }
+
+test "the rules open and close" {
+  tab = open_game([])
+  tab.click("How it works")
+  expect tab.has_text(css("dialog"), "1 goodwill for a hunch, 2 for a habit and 4 for a ritual")
+  tab.press("escape")
+  expect tab.count(css("dialog")) == 0
+}
+
+test "starting over asks first, and leaves nothing of the old game" {
+  tab = open_game(first_term()[..2])
+  tab.type("Line 1", "Half a thought")
+  tab.click(css("#custom-valve .test"))
+  tab.click("Start over")
+  tab.click("Cancel")
+  expect tab.texts(css(".year")) == ["1904"]
+
+  tab.click("Start over")
+  tab.click("Abandon it")
+  tab.click("Begin the century")
+  tab.click("Take the keys")
+  expect tab.texts(css(".year")) == ["1900"] and tab.value("Line 1") == ""
+  tab.click(css(".response:first-child"))
+  expect tab.texts(css(".year")) == ["1902"]
+}

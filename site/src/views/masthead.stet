@@ -3,6 +3,7 @@ import ../calendar { deed_year, keeper_count }
 import ../century { Century }
 import ../gauges { enough_water, top_level }
 import ../stories
+import ./help { Help }
 
 const low_level = 4
 
@@ -17,6 +18,7 @@ pub view Masthead(game: Century) {
         </p>
       </div>
     </div>
+    <Help/>
     <dl class="gauges">
       <Dial name="Water" level={game.gauges.water} low={enough_water}/>
       <Dial name="Money" level={game.gauges.money} low={low_level}/>
