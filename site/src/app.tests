@@ -1,5 +1,6 @@
 import test_tabs { css, open_tab, wait }
-import ./helpers { choose, first_term, open_game, readings }
+import ./events { Deed }
+import ./helpers { choose, first_term, hand_over, meet, open_game, readings }
 
 with test_tabs
 
@@ -108,4 +109,12 @@ test "starting over asks first, and leaves nothing of the old game" {
   expect tab.texts(css(".year")) == ["1900"] and tab.value("Line 1") == ""
   tab.click(css(".response:first-child"))
   expect tab.texts(css(".year")) == ["1902"]
+}
+
+test "the warning that money is short allows for the rates" {
+  // This leaves 2 money. Relaying costs 4, and the rates will bring in 1.
+  spending = [Deed.bell, :engine, :pumps, :pumps, :relay].map(meet)
+  tab = open_game(spending + [hand_over(["a", "b", "c"])])
+  expect readings(tab)[1] == "2"
+  expect tab.texts(css("#response-relay .short")) == ["You’re 1 short. The water pays."]
 }

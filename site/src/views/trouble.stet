@@ -55,7 +55,7 @@ view Response(trouble: Trouble, deed: Deed) {
   live handbook = session.game.lore.handbook()
   live cost = @given.cost(trouble, @handbook)
   live offended = orders.offended_by(@given.carried_out(trouble, @handbook), @handbook)
-  live shortfall = session.game.gauges.shortfall(@cost)
+  live shortfall = session.game.gauges.shortfall(@cost.plus(session.game.gauges.upkeep()))
 
   <button class="plain response" id="response-{deed.name}" on.click={session.meet(deed)}>
     <strong>
