@@ -29,10 +29,13 @@
 }
 
 html { background: var(--enamel) }
+@media (prefers-reduced-motion: no-preference) { html:has(.handover) { scroll-behavior: smooth } }
+
 h1, h2, h3, p { margin: 0 }
 
 .paper {
   display: grid;
+  grid-template-columns: minmax(0, 1fr);
   gap: 0.6rem;
   align-content: start;
   padding: 0.9rem 1rem;
@@ -61,3 +64,7 @@ h1, h2, h3, p { margin: 0 }
 
 dialog { background: var(--paper); color: var(--ink) }
 dialog::backdrop { background: #0b1718cc }
+
+/* The look's plain buttons are gray, which is cold against the paper. */
+.paper button.small:not(.ghost, [aria-pressed=true]) { border: 1px solid var(--paper-edge); background: var(--paper-light) }
+.paper button.small:not(.ghost):enabled:hover { border-color: var(--ink) }

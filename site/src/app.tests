@@ -1,6 +1,6 @@
 import test_tabs { css, open_tab, wait }
 import ./events { Deed }
-import ./helpers { choose, first_term, hand_over, meet, open_game, readings }
+import ./helpers { choose, first_term, hand_over, meet, open_game, readings, whole_century }
 
 with test_tabs
 
@@ -117,4 +117,40 @@ test "the warning that money is short allows for the rates" {
   tab = open_game(spending + [hand_over(["a", "b", "c"])])
   expect readings(tab)[1] == "2"
   expect tab.texts(css("#response-relay .short")) == ["You’re 1 short. The water pays."]
+}
+
+test "a whole century can be played by hand, and every note reaches its keeper" {
+  set_time_limit(120s)
+  tab = open_game([])
+  for keeper in 0..10 {
+    for turn in 0..5 {
+      if turn == keeper % 5 { tab.click("Turn the valve as well") }
+      tab.click(css(".response:nth-child({1 + (keeper + turn) % 3})"))
+      wait(600ms)
+    }
+
+    lines = [1, 2, 3].map(line => "Line {line} from keeper {keeper}")
+    for position, line in lines { tab.type("Line {position + 1}", line) }
+
+    // The last note leads to the ending, which has tests of its own.
+    if keeper == 9 { break }
+    tab.click("Leave the note")
+    tab.click("Take the keys")
+    expect tab.texts(css(".letter li")) == lines
+  }
+
+  expect tab.is_visible("2000: Your ten years are up") and not tab.is_disabled("Leave the note")
+}
+
+test "every screen fits a phone" {
+  set_time_limit(120s)
+  moves = each(0, 4, 5, 60)
+  tab = open_game(whole_century()[..moves])
+  tab.resize(360, 740)
+  expect not tab.overflows_horizontally(css("html"))
+}
+
+test "clicking about at random breaks nothing" {
+  set_time_limit(120s)
+  open_game(first_term()[..3]).run_random_steps(120)
 }

@@ -25,14 +25,15 @@ pub fn true_effects(plumbing: Plumbing, deed: Deed) -> List<Text> {
 
 pub fn valve_truth(plumbing: Plumbing) -> Text {
   effects = true_effects(plumbing, :valve)
-  if effects.is_empty() { return "The valve was not connected to anything." }
-  "The valve brought {listed(effects)}."
+  if effects.is_empty() { return "The valve is not connected to anything." }
+  "The valve brings {listed(effects)}."
 }
 
 pub fn valve_record(game: Century) -> Text {
   match game.lore.turns.count(turn => turn.deeds.has(:valve)) {
     0 => "In a hundred years, nobody touched it."
     1 => "In a hundred years, it was turned once."
+    2 => "In a hundred years, it was turned twice."
     times => "In a hundred years, it was turned {times} times."
   }
 }

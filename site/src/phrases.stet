@@ -11,7 +11,7 @@ pub table of_deed(deed: Deed) -> DeedWords {
   :valve   => deed_words("turn the valve", "turned the valve", "turning the valve")
   :relay   => deed_words("relay the main", "relaid the main", "relaying the main")
   :clamp   => deed_words("clamp the leak", "clamped the leak", "clamping the leak")
-  :oatmeal => deed_words("plug it with oatmeal", "plugged a leak with oatmeal", "the oatmeal plug")
+  :oatmeal => deed_words("plug with oatmeal", "plugged a leak with oatmeal", "the oatmeal plug")
   :books   => deed_words("open the books", "opened the books", "opening the books")
   :engine  => deed_words("run the great engine", "ran the great engine", "running the great engine")
   :lunch   => deed_words("serve a long lunch", "served a long lunch", "the long lunch")
@@ -30,7 +30,7 @@ fn sign_words(noun: Str, news: Str) -> SignWords { SignWords { noun, news } }
 pub table of_sign(sign: Sign) -> SignWords {
   :knocking  => sign_words("the knocking", "The pipes knocked all night.")
   :rust      => sign_words("brown water", "Every tap in town ran brown.")
-  :flood     => sign_words("the flood", "The cellar flooded to the knee.")
+  :flood     => sign_words("the flood", "The cellar flooded waist deep.")
   :eels      => sign_words("eels", "There were eels in the mains.")
   :fountain  => sign_words("the fountain", "The dry fountain played, and trippers came.")
   :sweetness => sign_words("sweet water", "The water came up cold and sweet.")

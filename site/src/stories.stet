@@ -96,5 +96,17 @@ table retelling(trouble: Trouble) -> Str {
   :lull      => "Quiet again. You catch yourself wondering which way it turns."
 }
 
+const silences: List<Text> = [
+  "Nothing came of it. Not yet.",
+  "The pipes kept their own counsel.",
+  "Water came out of the taps, and nobody remarked on it.",
+  "The night watch heard nothing, and wrote that down.",
+  "The pipes were quiet, as if thinking it over.",
+  "Nothing happened, all year.",
+]
+
+// What's said of a turn in which no sign showed.
+pub fn silence(turn: Int) -> Text { silences[turn % silences.size] }
+
 expect [keepers, leaks, inspections, droughts, lulls].all(list => list.size == keeper_count)
 expect staff.size == keeper_count + crew_size - 1

@@ -62,7 +62,7 @@ view Town(year: Int, people: Int) {
 }
 
 view Tower(water: Int, is_brimming: Bool) {
-  live depth = 50 * water / top_level
+  live depth = if is_brimming { 50 } else { 50 * water / top_level }
 
   <g transform="translate(110 0)">
     <path

@@ -1,5 +1,5 @@
 .ancestry { display: grid; grid-template-columns: minmax(0, 1fr) 22rem; gap: 0.75rem; align-items: start }
-.drawing { grid-template-columns: minmax(0, 1fr); padding: 0.5rem }
+.drawing { padding: 0.5rem }
 svg { display: block; width: 100%; user-select: none }
 .laid { animation: lay 1.4s 1.2s ease-out backwards }
 .stories, .stories > section { display: grid; grid-template-columns: minmax(0, 1fr); gap: 0.75rem }
@@ -16,7 +16,7 @@ input { width: 7rem }
 .legend .written::before { width: 9px; height: 13px; border: 2px solid var(--blue-ink); background: #fff }
 .legend .done::before { width: 8px; height: 8px; border: 1px solid; border-radius: 50%; background: #fff }
 
-.stories > .story { gap: 0.4rem; min-height: 21rem; font-size: 0.97rem; line-height: 1.3 }
+.stories > .story { gap: 0.4rem; min-height: 19.5rem; font-size: 0.97rem; line-height: 1.3 }
 .story h2 { font-size: 1.2rem }
 .truth { color: var(--blue-ink); font-weight: 700 }
 .verdict {
@@ -31,7 +31,8 @@ input { width: 7rem }
 }
 .lucky, .wise { color: var(--green) }
 .backward { color: var(--red) }
-.family { max-height: 19rem; font-size: 0.92rem }
+.family { max-height: 17rem; font-size: 0.92rem }
 
 @media (max-width: 64rem) { .ancestry { grid-template-columns: minmax(0, 1fr) } }
+@media (max-width: 48rem) { svg { box-sizing: content-box; padding-bottom: 2.2rem; background: #163f73 } }
 @keyframes lay { from { opacity: 0; translate: 0 -90px } }

@@ -81,6 +81,7 @@ view FamilyTree(customs: [Custom], selected: Size?, on.select: Size) {
 
   <section class="paper" aria-label="The family tree">
     <h2 class="caption">"The handbook’s family tree"</h2>
+    <p class="aside">"Choose a custom here, or by its number on the drawing."</p>
     <tree_view.Rows tree={@tree} label="Customs" class="family"/>
   </section>
 }

@@ -9,6 +9,13 @@ import ./letter { Letter }
 pub view Ending(game: Century, works: Int, on.again, on.leave) {
   live customs = game.lore.customs
 
+  // The family tree scrolls to its chosen row as it appears, but the heading should be read first.
+  task start_at_the_top {
+    await next_draw()
+    _ = await Window.next_frame()
+    Window.scroll("html", 0, 0)
+  }
+
   <main class="ending">
     <header>
       <p class="dates">"2000 · The diggers come to works no. {works}"</p>
@@ -40,7 +47,7 @@ view Laws(game: Century) {
     data_table.column("cause", "True cause", sortable: false, width: 220),
     data_table.column("timing", "When", sortable: false, width: 150),
     data_table.column("seen", "Times seen", width: 130, numeric: true),
-    data_table.column("theories", "The staff put it down to", sortable: false),
+    data_table.column("theories", "Put down to", sortable: false),
   ]
   live rows = Sign.all.map(sign => epilogue.law_row(game, sign))
   live table = data_table.table(@rows, row => row.sign, @columns, is_paged: false)

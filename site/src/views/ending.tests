@@ -1,5 +1,6 @@
 import test_tabs { css }
 import ../helpers { open_game, readings, whole_century }
+import ../orders { Orders }
 
 with test_tabs
 
@@ -8,7 +9,7 @@ test "the last note ends the century, and the ending tells what the valve did" {
   for line in 1..=3 { tab.type("Line {line}", "Last words {line}") }
   tab.click("Leave the note")
   expect tab.texts(css("h1"))
-    == ["The valve brought brown water after 5 years and a full tower after 9 years."]
+    == ["The valve brings brown water after 5 years and a full tower after 9 years."]
   expect tab.texts(css(".summary")) == [
     "In a hundred years, it was turned once. The staff invented 19 customs, and held to 6 at the end. You leave a backwater of 4,150 people.",
   ]
@@ -45,4 +46,10 @@ test "another works can be chosen" {
   tab.click("Keep another works")
   tab.reload()
   expect tab.is_visible("Begin the century")
+}
+
+test "the summary counts every turn of the valve" {
+  var moves = whole_century()
+  moves[57] = :meet(Orders { response: :bell, turns_valve: true })
+  expect open_game(moves).has_text(css(".summary"), "it was turned twice")
 }

@@ -3,13 +3,14 @@
 .lines li { display: flex; align-items: center; border-bottom: 1px solid #b9cbe4 }
 input { flex: 1; min-width: 0; padding-inline: 0.2rem; border: 0; background: none; box-shadow: none; color: var(--blue-ink); font-size: 1.05rem; font-style: italic }
 
-.leaving { display: flex; gap: 1rem; align-items: center; justify-content: space-between; min-height: 3.6rem }
+.leaving { display: flex; gap: 1rem; align-items: center; justify-content: space-between; min-height: 3.6rem; scroll-margin-bottom: 9rem }
 .leaving button { flex: none; font-size: 1.05rem }
 
 .suggestions { display: flex; flex-wrap: wrap; gap: 0.3rem }
 .suggestions h3 { flex: 1 1 100% }
 .suggestions button {
   width: auto;
+  max-width: 100%;
   padding: 0.2rem 0.6rem;
   border: 1px solid #a8946c;
   border-radius: var(--radius);

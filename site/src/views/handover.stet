@@ -26,11 +26,17 @@ pub view Jottings() {
 }
 
 pub view Handover() {
+  // The last year's news gets a moment before the desk is brought into view.
+  task come_into_view {
+    await sleep(1500ms)
+    Window.scroll_into_view("leaving")
+  }
+
   <section class="paper handover" aria-label="The handover">
     <h2>"{deed_year(session.game.turn())}: Your ten years are up"</h2>
     <p>"Leave three lines for {@successor}. Write your own, or pick from those below."</p>
     <Lines/>
-    <div class="leaving">
+    <div class="leaving" id="leaving">
       <Consequences/>
       <button class="primary" disabled={draft.note is none} on.click={session.hand_over()}>
         "Leave the note"

@@ -14,7 +14,7 @@ pub view Help() {
     <button class="small" on.click={await ask_to_start_over()}>"Start over"</button>
   </nav>
   if @is_open {
-    <dialog.Dialog aria-label="How it works" on.close={@is_open = false}>
+    <dialog.Dialog class="help" aria-label="How it works" on.close={@is_open = false}>
       <div class="rules">
         <h2 tabindex="-1" autofocus>"How it works"</h2>
         <Rules/>

@@ -17,6 +17,7 @@ svg { position: absolute; top: 50%; left: 0; width: 2.9rem; translate: 0 -50% }
 .needle { fill: var(--ink); transition: rotate 0.9s cubic-bezier(0.3, 1.6, 0.5, 1) }
 
 @media (max-width: 40rem) {
+  .year { font-size: 2.2rem }
   .gauges { flex: 1 1 100%; gap: 0.5rem; justify-content: space-between }
   .gauges > .dial { padding-left: 2.2rem }
   svg { width: 1.9rem }

@@ -1,4 +1,8 @@
-.office { display: grid; gap: 0.75rem; max-width: 88rem; margin: auto; padding: 0.75rem 1rem 1.5rem }
+.office { display: grid; gap: 0.75rem; margin: auto; padding: 0.75rem 1rem 1.5rem }
+
+/* A short window gets a narrower desk, so that the responses stay in sight below the picture. */
+.office { max-width: clamp(80rem, 39rem + (100dvh - 26rem) * 2.1, 96rem) }
+
 main { display: grid; grid-template: "papers desk handbook" / 16.5rem minmax(0, 1fr) 19rem; gap: 0.75rem; align-items: start }
 .desk, .papers { display: grid; grid-template-columns: minmax(0, 1fr); gap: 0.75rem; align-items: start; outline: none }
 .desk { grid-area: desk }

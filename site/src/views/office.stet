@@ -15,6 +15,7 @@ action take_keys() {
   session.take_keys()
   await next_draw()
   Window.focus("desk")
+  Window.scroll("html", 0, 0)
 }
 
 pub view Office() {

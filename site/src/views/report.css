@@ -7,4 +7,5 @@
 .gossip { font-size: 0.95rem; line-height: 1.3 }
 .finding { color: var(--blue-ink); font: 700 0.9rem var(--font-typed) }
 
+@media (max-width: 48rem) { .report { min-height: 5.5rem } }
 @keyframes arrive { from { opacity: 0; translate: 0 6px } }

@@ -2,9 +2,11 @@
 import icons { Icon }
 import ../calendar { sign_year }
 import ../events { Sign }
+import ../gauges { enough_water }
 import ../journal
 import ../phrases
 import ../session
+import ../stories
 import ./symbols { Changes, sign_icon }
 
 pub view Report() {
@@ -15,15 +17,16 @@ pub view Report() {
       <div class="news" key={entry.turn}>
         <h2 class="caption">"{sign_year(entry.turn)}: what happened next"</h2>
         for sign in entry.signs { <Happening sign={sign}/> }
-        if entry.signs.is_empty() { <p class="happening">"The pipes kept their own counsel."</p> }
+        if entry.signs.is_empty() { <p class="happening">{stories.silence(entry.turn)}</p> }
         for remark in journal.gossip(session.game) { <p class="gossip">{remark}</p> }
       </div>
     } else {
       <div class="news">
         <h2 class="caption">"A clean page"</h2>
         <p>
-          "You have five decisions to make, two years apart. Whatever the pipes do next, the staff "
-          "will put down to you. The real cause will be five to nine years old, if there is one."
+          "You have five decisions to make. Keep the water above {enough_water}, and the town will grow. "
+          "Whatever the pipes do next, the staff will put down to you, but a deed really takes five to "
+          "nine years to tell."
         </p>
       </div>
     }

@@ -10,4 +10,4 @@ form { display: grid; gap: 0.4rem; justify-items: center; width: 16rem }
 form button { width: 100%; height: 3rem; font-size: 1.2rem }
 label { display: flex; gap: 0.5rem; align-items: center; color: var(--paper) }
 input { width: 5rem; color: var(--ink); background: var(--paper); text-align: center }
-small { color: var(--paper); opacity: 0.8 }
+small { margin: 0; color: var(--paper); opacity: 0.8 }

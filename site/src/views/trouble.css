@@ -34,7 +34,7 @@ h2 { font-size: 1.35rem }
   cursor: pointer;
 }
 .response:hover { border-color: var(--ink); background: #fff }
-strong { display: flex; gap: 0.4rem; align-items: center; font-size: 1.05rem }
+strong { display: flex; gap: 0.4rem; align-items: center; font-size: 1.05rem; line-height: 1.2 }
 small { font-size: 0.82rem; line-height: 1.2 }
 .defies { color: var(--faded-ink); font-style: italic }
 .short { color: var(--red); font-weight: 700 }
