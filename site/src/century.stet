@@ -80,6 +80,16 @@ pub fn Century.play(edit self, move: Move) -> Bool {
   claim if not result { identical(self, old self) }
   claim @lore.turns.size >= old @lore.turns.size
   claim @lore.turns[..old @lore.turns.size] == old @lore.turns
+
+  // No keeper is ever stuck, and what's recorded is what they ordered.
+  claim if move is :meet(given) and given.trial is none {
+    result == (old @phase() is :trouble(trouble) and given.response.trouble == trouble)
+  }
+
+  claim if result and move is :meet(given) {
+    @turn() == old @turn() + 1 and @lore.turns[old @turn()].deeds.has(given.response)
+  }
+
   claim if move is :hand_over(note) {
     result == (old @phase() == :handover)
       and if result { @notes == old @notes + [note] and @inherited_note() == note }

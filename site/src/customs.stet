@@ -32,6 +32,9 @@ pub fn Belief.is_defied_by(self, turn: Turn) -> Bool {
 pub fn confidence(confirmations: u8, failures: u8) -> Int {
   claim 0 <= result < 100
 
+  // The staff are never more than half sure of something that has failed as often as it has held.
+  claim if failures >= confirmations { result <= 50 }
+
   100 * Int(confirmations) / (Int(confirmations) + failures + 1)
 }
 

@@ -117,6 +117,11 @@ pub fn would_last(custom: Custom, written: [Deed], next_keeper: Int) -> Bool {
 pub fn Lore.change_keeper(edit self, written: [Deed], next_keeper: Int) {
   claim @turns == old @turns
 
+  // A handover never touches a custom that's written down.
+  claim every id, custom in old @customs {
+    if written.has(custom.belief.deed) { @customs[id] == custom }
+  }
+
   @customs = @customs.map(custom => {
     is_lost = custom.is_standing() and not would_last(custom, written, next_keeper)
     if is_lost { Custom { ..custom, fate: :forgotten } } else { custom }
