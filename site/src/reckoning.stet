@@ -63,7 +63,8 @@ pub fn lineage(customs: [Custom], id: Size) -> List<Size> {
 pub fn heirs(game: Century, custom: Custom) -> List<Int> {
   var keepers = List<Int>()
   for keeper, note in game.notes {
-    was_alive = custom.born < first_turn_of(keeper) <= custom.until
+    arrival = first_turn_of(keeper)
+    was_alive = custom.born < arrival and (arrival < custom.until or custom.is_standing())
     if was_alive and note.lines.any(line => notes.states(line, custom.belief)) {
       keepers.push(keeper)
     }

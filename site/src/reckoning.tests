@@ -1,4 +1,4 @@
-import ./century { replay }
+import ./century { Move, replay }
 import ./customs { Link }
 import ./events { Sign }
 import ./helpers { first_term, hand_over, whole_century, works }
@@ -34,4 +34,10 @@ test "a note counts for a custom only while the custom stands" {
   // Every note has the rule, but the custom is disproved in the third keeper's term.
   whole = replay(works, whole_century())
   expect heirs(whole, whole.lore.customs[3]) == [1, 2]
+}
+
+test "a rule that was struck out before the handover isn't handed down by a leftover line" {
+  leftover = hand_over(["Always ration the town.", "b", "c"])
+  game = replay(works, first_term() + [Move.drop(:ration), leftover])
+  expect heirs(game, game.lore.customs[3]).is_empty()
 }
