@@ -154,3 +154,10 @@ test "clicking about at random breaks nothing" {
   set_time_limit(120s)
   open_game(first_term()[..3]).run_random_steps(120)
 }
+
+test "a trouble that comes twice to one keeper is told differently the second time" {
+  tab = open_game(first_term()[..2])
+  expect tab.has_text(css(".telling"), "No rain since Easter.")
+  choose(tab, :pumps)
+  expect tab.has_text(css(".telling"), "Dry again.")
+}

@@ -20,6 +20,8 @@ test "a custom's pin tells its story, and points to its real cause" {
   // A year is 5.4 wide, from 200. The valve's row is at 84, and rationing's stroke at 445.
   expect tab.attribute(css("#life-4 .span"), "d") == "M237 445H313"
   expect tab.attribute(css("path.really"), "d") == "M200 84L237 445"
+  expect tab.attribute(css("path.descent.traced"), "d") == "M227 365Q227 445 237 445"
+  expect (tab.attribute(css("path.believed"), "d") else "").ends_with(" 838 65")
   expect tab.count(css("#life-4 .written")) == 2
 }
 
@@ -31,7 +33,7 @@ test "the drawing has every pipe, deed, custom and descent" {
   ]
   counts =
     [".inlet.dead", "circle.done", "g.life", "path.descent"].map(shape => tab.count(css(shape)))
-  expect counts == [8, 51, 19, 13]
+  expect counts == [8, 51, 19, 13] and tab.attribute(css("circle.done.valve"), "cx") == "200"
 
   // The knocking comes from the clamp, whose row is at 178.
   expect (tab.attribute(css("#outlet-knocking .wall"), "d") else "").starts_with("M178 178H752V178")
@@ -39,6 +41,8 @@ test "the drawing has every pipe, deed, custom and descent" {
 
 test "the family tree chooses a custom too, and the tracing paper can be lifted" {
   tab = open_game(whole_century())
+  descendant = css("[role=treeitem]", text: "18. Never clamp the leak. 1993")
+  expect tab.attribute(descendant, "aria-level") == "4"
   tab.click(css("[role=treeitem]", text: "1. Do not touch the valve. 1901"))
   expect tab.texts(css(".verdict")) == ["Half right"] and tab.texts(css(".life.traced")) == ["1"]
   expect tab.attribute(css(".cause"), "cy") == "616"

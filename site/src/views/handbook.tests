@@ -18,6 +18,7 @@ test "each custom shows its count, and the confidence that follows from it" {
   ]
   expect tab.texts(css(".stage")) == ["ritual 80%", "hunch 50%", "habit 66%", "hunch 50%"]
   expect tab.texts(css(".count")) == [4, 1, 2, 1].map(count => "{count} confirmed, 0 failed")
+  expect (tab.attribute(css("#custom-pumps .bar div"), "style") else "").contains("66%")
   expect tab.texts(css(".ceremony")) == ["Nobody may point at it, or say its name below stairs."]
 }
 

@@ -20,7 +20,9 @@ test "the successor finds exactly the three lines, and nothing of the logbook" {
     "In 1908 I clamped the leak.",
   ]
   expect tab.is_visible("You are Agnes Thorne") and tab.texts(css("dialog .letter li")) == lines
+  expect tab.has_text(css("dialog"), "Jethro has retired, and Nell has been taken on.")
   tab.click("Take the keys")
+  expect tab.texts(css(".keeper")) == ["Agnes Thorne, keeper 2 of 10"]
   expect tab.texts(css(".letter li")) == lines
     and tab.texts(css("figcaption")) == ["Ezra Tull, 1910"]
   expect tab.count(css(".logbook li")) == 0 and tab.count(css(".gossip")) == 0
