@@ -43,6 +43,8 @@ test "the family tree chooses a custom too, and the tracing paper can be lifted"
   tab = open_game(whole_century())
   descendant = css("[role=treeitem]", text: "18. Never clamp the leak. 1993")
   expect tab.attribute(descendant, "aria-level") == "4"
+  numbers = tab.texts(css("[role=treeitem]")).map(row => Text(row.cut('.').0))
+  expect numbers[..12].join(" ") == "1 2 3 4 6 11 15 17 5 7 12 18"
   tab.click(css("[role=treeitem]", text: "1. Do not touch the valve. 1901"))
   expect tab.texts(css(".verdict")) == ["Half right"] and tab.texts(css(".life.traced")) == ["1"]
   expect tab.attribute(css(".cause"), "cy") == "616"
