@@ -35,7 +35,7 @@ pub data Cause { deed: Deed, turn: Int }
 pub fn true_cause(game: Century, id: Size) -> Cause? {
   require id < game.lore.customs.size
 
-  // The ending never blames something that wasn't done, or that was done when the staff thought.
+  // The deed that the ending blames was really done, and well before the one that the staff blamed.
   claim if result is some(cause) {
     0 <= cause.turn < game.lore.customs[id].born - 1
       and game.lore.turns[cause.turn].deeds.has(cause.deed)
