@@ -44,10 +44,10 @@ test "a double click gives one order" {
 test "each response shows its whole cost, and the customs that it defies" {
   tab = open_game(first_term()[..3])
   expect tab.texts(css("#response-pumps .change")) == ["−3 money", "−1 goodwill"]
-  expect tab.texts(css(".defies")) == ["Defies “Never drive the pumps.”"]
+  expect tab.texts(css(".defies")) == ["Defies “Never drive the pumps.” (costs 1)"]
   tab.click("Turn the valve as well")
   expect tab.texts(css("#response-pumps .change")) == ["−3 money", "−5 goodwill"]
-  expect tab.texts(css("#response-well .defies")) == ["Defies “Do not touch the valve.”"]
+  expect tab.texts(css("#response-well .defies")) == ["Defies “Do not touch the valve.” (costs 4)"]
   choose(tab, :pumps)
   expect readings(tab) == ["14", "6", "8", "4,900"]
 }

@@ -64,7 +64,9 @@ view Response(trouble: Trouble, deed: Deed) {
     </strong>
     <Changes effect={@cost}/>
     for custom in @offended {
-      <small class="defies">"Defies “{phrases.rule(custom.belief)}”"</small>
+      <small class="defies">
+        "Defies “{phrases.rule(custom.belief)}” (costs {custom.stage().price})"
+      </small>
     }
     if @shortfall > 0 {
       <small class="short">"You’re {@shortfall} short. The water pays."</small>
