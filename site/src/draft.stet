@@ -13,6 +13,9 @@ pub live lines = @saved.value.lines
 pub live note = Note.from(@lines)
 pub live blank_count = @lines.count(line => line.is_blank())
 
+// The note that would be left is what's in the fields, to the letter.
+tested claim if @note is some(note) { note.lines == @lines }
+
 pub fn write(position: Int, text: Str) { @saved.change(draft => draft.lines[position] = text) }
 
 // Puts the text on the first blank line, if there is one.

@@ -56,6 +56,11 @@ pub fn open_game(moves: List<Move>) -> BrowserTab {
   tab
 }
 
+// The moves that are in the browser's storage.
+pub fn saved_moves(tab: BrowserTab) -> List<Move> {
+  json.decode<Save>(tab.stored(:local, "century") else panic("nothing is saved")).moves
+}
+
 // Meets the year's trouble, and waits until the page will take another order.
 pub fn choose(tab: BrowserTab, deed: Deed) {
   tab.click(css("#response-{deed.name}"))

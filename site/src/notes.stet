@@ -13,6 +13,10 @@ pub data Note { lines: List<Line> } where lines.size == line_count
 // Makes a note of exactly these lines, if there are three and each fits on its line.
 pub fn Note.from(lines: [Text]) -> Note? {
   claim if result is some(note) { note.lines == lines }
+  claim (result is not none)
+    == (lines.size == 3 and every line in lines {
+      not line.is_blank() and line.char_count() <= 90 and not line.has('\n')
+    })
 
   [first, second, third] = lines else return none
   Note { lines: [try Line.of(first), try Line.of(second), try Line.of(third)] }

@@ -1,5 +1,6 @@
 import test_tabs { css }
 import ../helpers { open_game, readings, whole_century }
+import ../notes
 import ../orders { Orders }
 
 with test_tabs
@@ -15,6 +16,15 @@ test "the last note ends the century, and the ending tells what the valve did" {
   ]
   expect tab.count(css(".letter")) == 11 and tab.texts(css(".letter li")).last() == "Last words 3"
   expect tab.texts(css("figcaption")).last() == "Robin Ash, 2000"
+}
+
+test "the ending has every note, in the order that they were left" {
+  lines = open_game(whole_century()).texts(css(".letter li"))
+  expect lines.size == 33 and lines[..3] == notes.founders_note().lines
+  for keeper in 0..10 {
+    left: List<Text> = ["Keeper {keeper} was here.", "Always ration the town.", "Bye."]
+    expect lines[3 * keeper + 3..3 * keeper + 6] == left
+  }
 }
 
 test "the table has each law beside what the staff made of it" {

@@ -1,6 +1,6 @@
 import test_tabs { BrowserTab, css }
 import ../events { Deed }
-import ../helpers { choose, first_term, hand_over, meet, open_game, readings }
+import ../helpers { choose, first_term, hand_over, meet, open_game, readings, saved_moves }
 
 with test_tabs
 
@@ -27,6 +27,53 @@ test "the successor finds exactly the three lines, and nothing of the logbook" {
     and tab.texts(css("figcaption")) == ["Ezra Tull, 1910"]
   expect tab.count(css(".logbook li")) == 0 and tab.count(css(".gossip")) == 0
   expect draft_lines(tab) == ["", "", ""] and readings(tab)[2] == "15"
+}
+
+// These tempt the page to trim, respell, unescape, merge, sort or shorten.
+const awkward_notes: List<List<Text>> = [
+  ["  before", "after  ", "in   between"],
+  ["never DRIVE the pumps!", "it's -- so...", "ﬁ é e\u{301}"],
+  [`"a" \n \`, "&amp; <i> %20", "שלום 🐟"],
+  ["The staff mean well.", "Again", "Again"],
+  ["z".repeat(90), "é".repeat(90), "."],
+]
+
+// `texts` runs spaces together, so the exact lines are read from the save and from the fields.
+test "nothing tidies a line on its way from the field to the successor" {
+  lines = awkward_notes[each(0..awkward_notes.size)]
+  tab = open_game(first_term())
+  for position, line in lines { tab.type("Line {position + 1}", line) }
+  tab.reload()
+  expect draft_lines(tab) == lines
+  tab.click("Leave the note")
+  expect saved_moves(tab) == first_term() + [hand_over(lines)]
+
+  tab.reload()
+  shown = lines.map(line => line.split(' ').list().filter(word => word != "").join(" "))
+  expect tab.texts(css("dialog .letter li")) == shown
+  tab.click("Take the keys")
+  expect tab.texts(css(".letter li")) == shown
+
+  // The successor copies each line into their own note, and rubs it out again.
+  for deed in [Deed.clamp, :well, :relay, :lunch, :ice] { choose(tab, deed) }
+  for position, line in lines {
+    tab.click(css("[aria-label='The note you found'] button:nth-of-type({position + 1})"))
+    expect draft_lines(tab) == [line, "", ""]
+    tab.click("Rub out line 1")
+  }
+}
+
+test "a field takes no more than a line holds, so the keeper sees all that will be left" {
+  tab = open_game(first_term())
+  for line in 1..=3 { tab.type("Line {line}", "z".repeat(91)) }
+  expect draft_lines(tab) == List.filled(3, Text("z".repeat(90)))
+  expect not tab.is_disabled("Leave the note")
+}
+
+test "the successor sees the spaces that were left" {
+  tab = open_game(first_term() + [hand_over(["a b", "a   b", "     a b"])])
+  widths = tab.bounding_boxes(css(".letter span")).map(box => box.width)
+  expect widths[0] + 1.0 < widths[1] and widths[1] + 1.0 < widths[2]
 }
 
 test "a note can't be left half written, or given a fourth line" {

@@ -8,7 +8,7 @@ import ../stories { keeper_name, predecessor_name, staff_name }
 pub view Letter(note: Note, keeper: Int) {
   <figure class="letter">
     <ol class="bare">
-      for position, line in note.lines key position { <li>{line}</li> }
+      for position, line in note.lines key position { <li><span>{line}</span></li> }
     </ol>
     <figcaption>"{predecessor_name(keeper)}, {deed_year(first_turn_of(keeper))}"</figcaption>
   </figure>
