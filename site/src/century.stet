@@ -41,6 +41,8 @@ pub type Century {
   claim (@notes.size - 1) * turns_per_keeper <= @lore.turns.size <= @notes.size * turns_per_keeper
 
 pub fn Century.new(works: Int) -> Century {
+  claim result.plumbing == Plumbing(works)
+
   Century {
     plumbing: Plumbing(works),
     troubles: draw_troubles(works),
@@ -168,6 +170,8 @@ fn Century.hand_over(edit self, note: Note) -> Bool {
 
 // The century that these moves make. A move that the rules refuse is skipped.
 pub fn replay(works: Int, moves: [Move]) -> Century {
+  claim result.plumbing == Plumbing(works)
+
   var century = Century(works)
   for move in moves { _ = century.play(move) }
   century

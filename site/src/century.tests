@@ -1,4 +1,4 @@
-import ./helpers { first_term, hand_over, meet, whole_century, works }
+import ./helpers { busy_century, fingerprint, first_term, hand_over, meet, whole_century, works }
 import ./phrases
 
 fn rules(game: Century) -> List<Text> {
@@ -90,4 +90,45 @@ test "whatever has been tried, there's a move that carries the century on" (
   }
 
   expect game.phase() == :ended
+}
+
+// If either of the next two tests fails, a saved game no longer replays as it was played.
+test "every works number keeps its troubles, and each keeper meets all four kinds" {
+  var record = ""
+  for number in 1..=9999 {
+    troubles = Century(number).troubles
+    expect troubles.size == 50 and troubles.chunks(5).all(term => Set.of(term).size == 4)
+    for trouble in troubles { record.add(trouble.name[..2]) }
+  }
+
+  expect fingerprint(record) == "a20296523aa8689b"
+}
+
+test "a hundred recorded centuries replay as they were played" {
+  var record = "", fates = Set<Text>()
+  for number in 99..=9999 by 100 {
+    moves = busy_century(number)
+    var game = Century(number)
+    for move in moves {
+      expect game.play(move)
+      Gauges { water, money, goodwill, people } = game.gauges
+      record.add("{water} {money} {goodwill} {people}\n")
+    }
+
+    expect game == replay(number, moves)
+    for turn in game.lore.turns {
+      for deed in turn.deeds { record.add("{deed.name} ") }
+      for sign in turn.signs { record.add("{sign.name} ") }
+    }
+
+    for custom in game.lore.customs {
+      record.add("{custom.belief.deed.name} {phrases.supposed_effect(custom.belief)} ")
+      record.add("{custom.born} {custom.until} {custom.witness} {custom.fate.name} ")
+      record.add("{custom.confirmations} {custom.failures}\n")
+      fates.add(custom.fate.name)
+    }
+  }
+
+  expect fates.size == 4
+  expect fingerprint(record) == "1ba2961bcfdb57ca"
 }

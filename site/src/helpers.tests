@@ -4,13 +4,16 @@
 //     the books bring the flood after 4              eels come by themselves every 7
 //     oatmeal brings the fountain after 3            the pumps bring sweet water after 4
 //     the valve brings a full tower after 4
+import codec
 import json
+import sha256
 import test_tabs { BrowserTab, css, open_tab, wait }
 import ./century { Century, Move }
-import ./events { Deed }
+import ./events { Deed, Sign }
 import ./notes { Note }
 import ./orders { Orders }
-import ./session { Save }
+import ./phrases
+import ./session { Save, WorksNumber }
 
 pub const works = 2
 
@@ -47,10 +50,43 @@ pub fn whole_century() -> List<Move> {
   }
 }
 
+// A whole century on any works, whose keepers turn the valve, hold trials, drop and preserve
+// customs, and send for the analyst. The recorded games depend on every choice that's made here.
+pub fn busy_century(number: Int) -> List<Move> {
+  var game = Century(number), moves = List<Move>(), dice = number
+  while game.phase() != :ended {
+    dice = (dice * 75 + 74) % 65_537
+    move = busy_move(game, dice)
+    if game.play(move) { moves.push(move) }
+  }
+
+  moves
+}
+
+fn busy_move(game: Century, dice: Int) -> Move {
+  belief = game.lore.handbook().get(dice / 8 % 7)?.belief
+  if dice % 8 == 0 and belief is some(picked) { return :drop(picked.deed) }
+  if dice % 8 <= 2 { return :analyze(Sign.all[dice / 8 % 7]) }
+  :trouble(trouble) = game.phase() else return hand_over([
+    "Keeper {game.keeper()}",
+    belief.map(phrases.rule) else "Nothing",
+    "Bye.",
+  ])
+
+  :meet(Orders {
+    response: trouble.responses()[dice / 64 % 3],
+    turns_valve: dice / 256 % 4 == 0,
+    trial: if dice % 8 == 3 { belief?.deed } else { none },
+  })
+}
+
+// Stands for a record that's too long to write out in a test.
+pub fn fingerprint(record: Str) -> Text { codec.hex(sha256.sha256(record)[..8]) }
+
 // Opens the page on a saved game that has these moves.
-pub fn open_game(moves: List<Move>) -> BrowserTab {
+pub fn open_game(moves: List<Move>, number: WorksNumber = works) -> BrowserTab {
   tab = open_tab("/")
-  tab.store(:local, "century", json.encode(Save { works, moves }))
+  tab.store(:local, "century", json.encode(Save { works: number, moves }))
   tab.reload()
   if tab.is_visible("Take the keys") { tab.click("Take the keys") }
   tab

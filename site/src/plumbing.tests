@@ -1,3 +1,6 @@
+import ./helpers { fingerprint }
+import ./session { most_works }
+
 fn turn_of(deed: Deed) -> Turn { Turn { trouble: :lull, deeds: [deed], signs: [] } }
 
 test "a pipe answers once, after exactly its delay" {
@@ -27,4 +30,37 @@ test "the valve has four natures, so knowing one works doesn't give away the nex
   })
 
   expect Set.of(natures).size == 4
+}
+
+test "every works has one siphon and six pipes, and only the valve feeds two" {
+  for number in 1..=most_works {
+    plumbing = Plumbing(number)
+    expect plumbing.laws.count(law => law is :siphon(_)) == 1
+    expect Deed.all.all(
+      deed => plumbing.signs_from(deed).size <= if deed == :valve { 2 } else { 1 }
+    )
+  }
+}
+
+fn spelled_out(number: Int) -> Text {
+  plumbing = Plumbing(number)
+  laws = Sign.all.map(sign => match plumbing.law(sign) {
+    :pipe(cause, delay) => "{sign.name}: {cause.name} {delay}"
+    :siphon(period) => "{sign.name}: every {period}"
+  })
+
+  laws.join(", ")
+}
+
+// A save holds only the number. If this fails, games in progress have been given other laws, so
+// mend the code and not the record. A new version of `random` could do that too.
+test "every works number keeps the laws that it was first given" {
+  expect spelled_out(101)
+    == "knocking: relay 3, rust: every 5, flood: well 4, eels: bell 2, fountain: pumps 3, "
+      + "sweetness: ice 4, brimming: books 3"
+  expect spelled_out(9999)
+    == "knocking: well 2, rust: every 5, flood: pumps 2, eels: valve 3, fountain: ration 2, "
+      + "sweetness: lunch 3, brimming: engine 2"
+  expect fingerprint(List.filled_by(9999, at => spelled_out(at + 1)).join("\n"))
+    == "24d0ce6ade81b44e"
 }

@@ -1,0 +1,56 @@
+import test_tabs { css, open_tab }
+import ./helpers { busy_century, open_game, readings }
+
+with test_tabs
+
+// A save that has every kind of move, in the form that the first version of the page wrote.
+const old_save = `{"works":9999,"moves":[`
+  + `{"meet":{"response":"engine","turns_valve":false}},`
+  + `{"meet":{"response":"filters","turns_valve":false}},`
+  + `{"meet":{"response":"clamp","turns_valve":true}},`
+  + `{"meet":{"response":"books","turns_valve":false}},`
+  + `{"meet":{"response":"pumps","turns_valve":false}},`
+  + `{"hand_over":{"lines":["Keeper 0","Always turn the valve.","Bye."]}},`
+  + `{"drop":"filters"},`
+  + `{"meet":{"response":"oatmeal","turns_valve":false}},`
+  + `{"analyze":"rust"},`
+  + `{"meet":{"response":"clamp","turns_valve":false}},`
+  + `{"meet":{"response":"books","turns_valve":false,"trial":"clamp"}}]}`
+
+test "a game that was saved by the first version goes on where it left off" {
+  tab = open_tab("/")
+  tab.store(:local, "century", old_save)
+  tab.reload()
+  expect tab.texts(css(".year")) == ["1916"]
+  expect tab.texts(css(".letter li")) == ["Keeper 0", "Always turn the valve.", "Bye."]
+  expect readings(tab) == ["5", "11", "0", "6,500"]
+  expect tab.texts(css(".finding"))
+    == ["Analyst: expect brown water every 10 years, whatever you do."]
+  expect tab.has_text(css(".report"), "Failed its trial: “Never clamp the leak.”")
+}
+
+test "the number that's typed is the one that's played" {
+  number = each(1, 101, 4096, 9999)
+  tab = open_tab("/")
+  tab.type("Works no.", "{number}")
+  tab.click("Begin the century")
+  expect tab.stored(:local, "century") == json.encode(Save { works: number })
+}
+
+// The records in plumbing.tests are checked on native code, but a player runs JavaScript.
+test "the browser gives a works its recorded laws, and keeps its number for a second century" {
+  set_time_limit(120s)
+  tab = open_game(busy_century(9999), number: 9999)
+  expect tab.texts(css(".laws tbody td, .laws tbody th")).chunks(5).map(row => row[..3].join(", "))
+    == [
+      "The knocking, Uncapping the old well, 5 years later",
+      "Brown water, A forgotten siphon, Every 10 years",
+      "The flood, Driving the pumps, 5 years later",
+      "Eels, Turning the valve, 7 years later",
+      "The fountain, Rationing the town, 5 years later",
+      "Sweet water, The long lunch, 7 years later",
+      "A full tower, Running the great engine, 5 years later",
+    ]
+  tab.click("Keep these again, knowing what you know")
+  expect tab.stored(:local, "century") == json.encode(Save { works: 9999 })
+}
