@@ -10,9 +10,9 @@ view Page() {
   <div class="page light">
     match session.works {
       none => <Title/>
-      some(works) if session.game.phase() == :ended => {
+      some(works) if session.game.dig_up() is some(dig) => {
         <Ending
-          game={session.game}
+          dig={dig}
           works={works}
           on.again={session.begin(works)}
           on.leave={session.abandon()}

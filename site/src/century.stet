@@ -1,4 +1,7 @@
-// One game, from the first keeper to the last. Only `play` changes it.
+// One game, from the first keeper to the last. Only `play` changes it. This is the one module that
+// can see the plumbing before the ending.
+part secrecy
+
 import json { Json }
 import random
 import ./calendar { keeper_at, keeper_count, turn_count, turns_per_keeper }
@@ -8,7 +11,7 @@ import ./gauges { Effect, Gauges, top_level }
 import ./lore { Lore }
 import ./notes { Note }
 import ./orders { Orders }
-import ./plumbing { Plumbing }
+import ./plumbing { Law, Plumbing }
 
 // The staff are this much warmer to a new keeper for each of their customs that the note preserves.
 pub const thanks_for_a_line = 2
@@ -21,24 +24,48 @@ pub type Phase = trouble(Trouble) | handover | ended
 // A sign that a keeper sent to the analyst, and the turn in which it showed.
 pub data Sample { sign: Sign, turn: Size }
 
+// What the analyst says of a sample: how often it comes by itself, or the turn that caused it.
+pub type Finding = recurs(Sample, period: Int) | dated(Sample, caused: Int)
+
+// From the first year to the last, a sign shows exactly when its law says that it does.
+spec fn obeys(turns: [Turn], plumbing: Plumbing) -> Bool {
+  every at, turn in turns {
+    every sign: Sign {
+      turn.signs.has(sign) == plumbing.law(sign).fires(turns[..at])
+    }
+  }
+}
+
 // `notes` begins with the founder's, so each keeper received the note that has their own number.
 pub type Century {
-  pub readonly plumbing: Plumbing,
+  plumbing: Plumbing,
   troubles: List<Trouble>,
   pub readonly lore: Lore,
   pub readonly notes: List<Note>,
   pub readonly gauges: Gauges = Gauges {},
   pub readonly samples: List<Sample> = [],
 }
-  // From the first year to the last, a sign shows exactly when its law says that it does.
-  claim every at, turn in @lore.turns {
-    every sign: Sign {
-      turn.signs.has(sign) == @plumbing.law(sign).fires(@lore.turns[..at])
-    }
-  }
+  claim obeys(@lore.turns, @plumbing)
+  claim @troubles.size == turn_count
   // Nobody takes a turn before the keeper ahead of them has left a note, or leaves one early.
   claim 1 <= @notes.size <= keeper_count + 1 and @lore.turns.size <= turn_count
   claim (@notes.size - 1) * turns_per_keeper <= @lore.turns.size <= @notes.size * turns_per_keeper
+  // The analyst is sent only signs that showed, and no more than one in each term.
+  claim every sample in @samples {
+    sample.turn < @lore.turns.size and @lore.turns[sample.turn].signs.has(sample.sign)
+  }
+  claim every later, sample in @samples {
+    every earlier in 0..later { @samples[earlier].turn / 5 != sample.turn / 5 }
+  }
+
+// What the diggers find in 2000. The ending is drawn from this.
+pub type Dig {
+  pub readonly plumbing: Plumbing,
+  pub readonly lore: Lore,
+  pub readonly notes: List<Note>,
+  pub readonly gauges: Gauges,
+}
+  claim obeys(@lore.turns, @plumbing)
 
 pub fn Century.new(works: Int) -> Century {
   claim result.plumbing == Plumbing(works)
@@ -74,6 +101,19 @@ pub fn Century.phase(self) -> Phase {
   if @keeper() == keeper_count { return :ended }
   if keeper_at(@turn()) > @keeper() { return :handover }
   :trouble(@troubles[@turn()])
+}
+
+pub fn Century.dig_up(self) -> Dig? {
+  claim (result is not none) == (@turn() == 50 and @notes.size == 11)
+  claim if result is some(dig) {
+    dig.plumbing == @plumbing
+      and dig.lore == @lore
+      and dig.notes == @notes
+      and dig.gauges == @gauges
+  }
+
+  if @phase() != :ended { return none }
+  Dig { plumbing: @plumbing, lore: @lore, notes: @notes, gauges: @gauges }
 }
 
 // Makes a move if the rules allow it now, and returns whether they did.
@@ -114,8 +154,7 @@ fn Century.meet(edit self, given: Orders) -> Bool {
 
   handbook = @lore.handbook()
   signs = @plumbing.signs_after(@lore.turns)
-  var effect = given.cost(trouble, handbook).plus(@gauges.upkeep())
-  for sign in signs { effect = effect.plus(sign.effect()) }
+  effect = given.cost(trouble, handbook).plus(@gauges.upkeep()).plus(events.effect_of(signs))
   @gauges = @gauges.after(effect)
   @lore.witness(Turn { ..given.carried_out(trouble, handbook), signs })
   true
@@ -135,7 +174,7 @@ fn Century.drop(edit self, deed: Deed) -> Bool {
   true
 }
 
-pub fn Century.sample_of(self, keeper: Int) -> Sample? {
+fn Century.sample_of(self, keeper: Int) -> Sample? {
   @samples.first_where(sample => keeper_at(sample.turn) == keeper)
 }
 
@@ -149,6 +188,30 @@ fn Century.analyze(edit self, sign: Sign) -> Bool {
   if not @can_analyze(sign) { return false }
   @samples.push(Sample { sign, turn: @turn() - 1 })
   true
+}
+
+// The present keeper's finding, if they've asked for one.
+pub fn Century.finding(self) -> Finding? {
+  claim (result is not none) == any sample in @samples { sample.turn / 5 == @keeper() }
+
+  // The analyst is never wrong.
+  claim if result is some(:recurs(sample, period)) {
+    @samples.has(sample) and @plumbing.law(sample.sign) is :siphon(truth) and period == truth
+  }
+
+  claim if result is some(:dated(sample, caused)) {
+    @samples.has(sample)
+      and @plumbing.law(sample.sign) is :pipe(cause, delay)
+      and caused + delay == sample.turn
+      and caused >= 0
+      and @lore.turns[caused].deeds.has(cause)
+  }
+
+  sample = try @sample_of(@keeper())
+  match @plumbing.law(sample.sign) {
+    :siphon(period) => :recurs(sample, period)
+    :pipe(_, delay) => :dated(sample, sample.turn - delay)
+  }
 }
 
 // The deeds whose customs these lines would preserve.

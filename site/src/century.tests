@@ -5,6 +5,12 @@ fn rules(game: Century) -> List<Text> {
   game.lore.handbook().map(custom => phrases.rule(custom.belief))
 }
 
+// Digs up the works at any point, as only a test can.
+pub fn dig_after(moves: [Move]) -> Dig {
+  game = replay(works, moves)
+  Dig { plumbing: game.plumbing, lore: game.lore, notes: game.notes, gauges: game.gauges }
+}
+
 test "the first term comes out as it was worked by hand" {
   game = replay(works, first_term())
   expect game.lore.turns.map(turn => turn.signs) == [[:eels], [], [:rust], [], [:brimming]]
@@ -67,6 +73,12 @@ test "a keeper has one analysis, of a sign that has just shown in their own term
 
   expect replay(works, first_term()).can_analyze(:brimming)
   expect not replay(works, first_term() + [hand_over(["a", "b", "c"])]).can_analyze(:brimming)
+}
+
+test "the works can't be dug up until the last note has been left" {
+  moves = whole_century()
+  expect replay(works, moves[..59]).dig_up() is none
+  expect replay(works, moves).dig_up()?.plumbing == Plumbing(works)
 }
 
 test "a century is fifty turns and ten handovers, and then nothing more can be done" (move: Move) {

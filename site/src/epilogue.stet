@@ -1,7 +1,7 @@
 // The ending's findings, put into sentences.
 import fields
 import ./calendar { deed_year, sign_year }
-import ./century { Century }
+import ./century { Dig }
 import ./customs { Custom }
 import ./events { Deed, Sign }
 import ./phrases { capitalized, listed }
@@ -29,8 +29,8 @@ pub fn valve_truth(plumbing: Plumbing) -> Text {
   "The valve brings {listed(effects)}."
 }
 
-pub fn valve_record(game: Century) -> Text {
-  match game.lore.turns.count(turn => turn.deeds.has(:valve)) {
+pub fn valve_record(dig: Dig) -> Text {
+  match dig.lore.turns.count(turn => turn.deeds.has(:valve)) {
     0 => "In a hundred years, nobody touched it."
     1 => "In a hundred years, it was turned once."
     2 => "In a hundred years, it was turned twice."
@@ -49,14 +49,14 @@ pub table town_name(people: Int) -> Str {
 pub data LawRow { sign: Text, cause: Text, timing: Text, seen: Int, theories: Text }
 pub LawRow is fields.Fields
 
-pub fn law_row(game: Century, sign: Sign) -> LawRow {
-  (cause, timing) = match game.plumbing.law(sign) {
+pub fn law_row(dig: Dig, sign: Sign) -> LawRow {
+  (cause, timing) = match dig.plumbing.law(sign) {
     :pipe(deed, delay) => (capitalized(doing(deed)), "{years_for(delay)} years later")
     :siphon(period) => (Text("A forgotten siphon"), "Every {2 * period} years")
   }
 
   var suspects = List<Text>()
-  for custom in game.lore.customs {
+  for custom in dig.lore.customs {
     suspect = Text(doing(custom.belief.deed))
     is_blamed = custom.belief.sign == sign and custom.belief.link == :brings
     if is_blamed and not suspects.has(suspect) { suspects.push(suspect) }
@@ -66,7 +66,7 @@ pub fn law_row(game: Century, sign: Sign) -> LawRow {
     sign: capitalized(noun(sign)),
     cause,
     timing,
-    seen: game.lore.turns.count(turn => turn.signs.has(sign)),
+    seen: dig.lore.turns.count(turn => turn.signs.has(sign)),
     theories: if suspects.is_empty() { "Nothing" } else { capitalized(listed(suspects)) },
   }
 }
@@ -77,8 +77,8 @@ pub fn origin(custom: Custom) -> Text {
     + "{phrases.supposed_effect(belief)}."
 }
 
-pub fn descent(game: Century, custom: Custom) -> Text? {
-  parent = game.lore.customs[try custom.parent]
+pub fn descent(dig: Dig, custom: Custom) -> Text? {
+  parent = dig.lore.customs[try custom.parent]
   relation = if parent.belief.deed == custom.belief.deed {
     "took the place of"
   } else {
@@ -88,8 +88,8 @@ pub fn descent(game: Century, custom: Custom) -> Text? {
   "It {relation} no. {parent.id + 1}, “{phrases.rule(parent.belief)}”"
 }
 
-pub fn explanation(game: Century, custom: Custom) -> Text {
-  source = match reckoning.true_cause(game, custom.id) {
+pub fn explanation(dig: Dig, custom: Custom) -> Text {
+  source = match reckoning.true_cause(dig, custom.id) {
     some(cause) => "{doing(cause.deed)} in {deed_year(cause.turn)}"
     none => "the siphon"
   }
@@ -113,7 +113,7 @@ pub fn last_year(custom: Custom) -> Int {
   if custom.fate == :disproved { sign_year(custom.until - 1) } else { deed_year(custom.until) }
 }
 
-pub fn career(game: Century, custom: Custom) -> Text {
+pub fn career(dig: Dig, custom: Custom) -> Text {
   fate = match custom.fate {
     :standing => "Still a {custom.stage().name}"
     :disproved => "Given up"
@@ -122,7 +122,7 @@ pub fn career(game: Century, custom: Custom) -> Text {
   }
 
   count = "{custom.confirmations} confirmed and {custom.failures} failed"
-  writers = reckoning.heirs(game, custom).map(keeper => keeper_name(keeper - 1))
+  writers = reckoning.heirs(dig, custom).map(keeper => keeper_name(keeper - 1))
   written = if writers.is_empty() { "" } else { " Handed down by {listed(writers)}." }
   "{fate} in {last_year(custom)}, with {count}.{written}"
 }

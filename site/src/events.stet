@@ -37,6 +37,14 @@ pub table Sign | is_welcome: Bool | water: Int | money: Int | goodwill: Int {
 
 pub fn Sign.effect(self) -> Effect { Effect { water: @water, money: @money, goodwill: @goodwill } }
 
+pub fn effect_of(signs: [Sign]) -> Effect {
+  Effect {
+    water: signs.sum(sign => sign.water),
+    money: signs.sum(sign => sign.money),
+    goodwill: signs.sum(sign => sign.goodwill),
+  }
+}
+
 // Two years at the works: what the keeper did in the first, and what the pipes did in the second.
 // If a custom was on trial, `tested` is the deed that it's about.
 pub data Turn { trouble: Trouble, deeds: List<Deed>, signs: List<Sign>, tested: Deed? = none }

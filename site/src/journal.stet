@@ -24,13 +24,14 @@ pub fn logbook(game: Century) -> List<Entry> {
 
 // The analyst is never wrong, but gives only a year. The deed has to be looked up or remembered.
 pub fn finding(game: Century) -> Text? {
-  sample = try game.sample_of(game.keeper())
-  noun = phrases.of_sign(sample.sign).noun
-  match game.plumbing.law(sample.sign) {
-    :siphon(period) => "Analyst: expect {noun} every {2 * period} years, whatever you do."
-    :pipe(_, delay) => {
-      (seen, caused) = (sign_year(sample.turn), deed_year(sample.turn - delay))
-      "Analyst: whatever brought {noun} in {seen} was done in {caused}."
+  match try game.finding() {
+    :recurs(sample, period) => {
+      noun = phrases.of_sign(sample.sign).noun
+      "Analyst: expect {noun} every {2 * period} years, whatever you do."
+    }
+    :dated(sample, caused) => {
+      noun = phrases.of_sign(sample.sign).noun
+      "Analyst: whatever brought {noun} in {sign_year(sample.turn)} was done in {deed_year(caused)}."
     }
   }
 }

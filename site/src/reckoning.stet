@@ -1,6 +1,6 @@
 // The ending's comparison of what the staff believed with what the pipes really did.
 import ./calendar { first_turn_of }
-import ./century { Century }
+import ./century { Dig }
 import ./customs { Belief, Custom }
 import ./events { Deed }
 import ./notes
@@ -32,19 +32,19 @@ pub fn turn_of_sign(custom: Custom) -> Int {
 pub data Cause { deed: Deed, turn: Int }
 
 // What really brought the sign behind a custom, or none if that was the siphon.
-pub fn true_cause(game: Century, id: Size) -> Cause? {
-  require id < game.lore.customs.size
+pub fn true_cause(dig: Dig, id: Size) -> Cause? {
+  require id < dig.lore.customs.size
 
   // The deed that the ending blames was really done, and well before the one that the staff blamed.
   claim if result is some(cause) {
-    0 <= cause.turn < game.lore.customs[id].born - 1
-      and game.lore.turns[cause.turn].deeds.has(cause.deed)
+    0 <= cause.turn < dig.lore.customs[id].born - 1
+      and dig.lore.turns[cause.turn].deeds.has(cause.deed)
   }
 
-  claim (result is none) == (game.plumbing.law(game.lore.customs[id].belief.sign) is :siphon(_))
+  claim (result is none) == (dig.plumbing.law(dig.lore.customs[id].belief.sign) is :siphon(_))
 
-  custom = game.lore.customs[id]
-  :pipe(deed, delay) = game.plumbing.law(custom.belief.sign) else return none
+  custom = dig.lore.customs[id]
+  :pipe(deed, delay) = dig.plumbing.law(custom.belief.sign) else return none
   Cause { deed, turn: turn_of_sign(custom) - delay }
 }
 
@@ -60,9 +60,9 @@ pub fn lineage(customs: [Custom], id: Size) -> List<Size> {
 }
 
 // The keepers who found this custom's rule in their note, while it stood.
-pub fn heirs(game: Century, custom: Custom) -> List<Int> {
+pub fn heirs(dig: Dig, custom: Custom) -> List<Int> {
   var keepers = List<Int>()
-  for keeper, note in game.notes {
+  for keeper, note in dig.notes {
     arrival = first_turn_of(keeper)
     was_alive = custom.born < arrival and (arrival < custom.until or custom.is_standing())
     if was_alive and note.lines.any(line => notes.states(line, custom.belief)) {

@@ -1,4 +1,4 @@
-import ./century { Move, replay }
+import ./century { Move, dig_after }
 import ./customs { Link }
 import ./events { Sign }
 import ./helpers { first_term, hand_over, whole_century, works }
@@ -18,26 +18,26 @@ test "a belief is judged by what its deed really does" {
 }
 
 test "one turn of the valve is behind three of the first five customs" {
-  game = replay(works, first_term())
+  dig = dig_after(first_term())
   valve = some(Cause { deed: :valve, turn: 0 })
-  expect List.filled_by(5, id => true_cause(game, id)) == [none, none, valve, valve, valve]
-  expect lineage(game.lore.customs, 3) == [3, 2] and most_notable(game.lore.customs) == 3
+  expect List.filled_by(5, id => true_cause(dig, id)) == [none, none, valve, valve, valve]
+  expect lineage(dig.lore.customs, 3) == [3, 2] and most_notable(dig.lore.customs) == 3
 }
 
 test "a note counts for a custom only while the custom stands" {
-  game = replay(works, first_term() + [hand_over(["Always ration the town.", "b", "c"])])
-  expect heirs(game, game.lore.customs[3]) == [1] and heirs(game, game.lore.customs[2]).is_empty()
+  dig = dig_after(first_term() + [hand_over(["Always ration the town.", "b", "c"])])
+  expect heirs(dig, dig.lore.customs[3]) == [1] and heirs(dig, dig.lore.customs[2]).is_empty()
 
   // The founder's note has the valve's rule too, but that was before there was any custom.
-  expect heirs(game, game.lore.customs[0]).is_empty()
+  expect heirs(dig, dig.lore.customs[0]).is_empty()
 
   // Every note has the rule, but the custom is disproved in the third keeper's term.
-  whole = replay(works, whole_century())
+  whole = dig_after(whole_century())
   expect heirs(whole, whole.lore.customs[3]) == [1, 2]
 }
 
 test "a rule that was struck out before the handover isn't handed down by a leftover line" {
   leftover = hand_over(["Always ration the town.", "b", "c"])
-  game = replay(works, first_term() + [Move.drop(:ration), leftover])
-  expect heirs(game, game.lore.customs[3]).is_empty()
+  dig = dig_after(first_term() + [Move.drop(:ration), leftover])
+  expect heirs(dig, dig.lore.customs[3]).is_empty()
 }

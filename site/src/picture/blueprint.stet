@@ -1,7 +1,7 @@
 // The true plumbing, as the lost drawings would have shown it.
 import icons { Icon }
 import ../calendar { deed_year, first_turn_of, keeper_count }
-import ../century { Century }
+import ../century { Dig }
 import ../epilogue { years_for }
 import ../events { Deed, Sign }
 import ../phrases { capitalized }
@@ -9,7 +9,7 @@ import ../plumbing { Plumbing }
 import ../views/symbols { deed_icon, sign_icon }
 import ./sheet { deed_y, left, right, sign_x, sign_y, year_x }
 
-pub view Blueprint(game: Century) {
+pub view Blueprint(dig: Dig) {
   <rect class="ground" width={sheet.width} height={sheet.height}/>
   <text class="heading" x="14" y="26">"WHAT YOU DID"</text>
   <text class="heading" x={sign_x - 12} y="26">"WHAT CAME OF IT"</text>
@@ -22,10 +22,10 @@ pub view Blueprint(game: Century) {
     <text class="date" x={year_x(year)} y="26">"{year}"</text>
   }
   for deed in Deed.all {
-    <Inlet deed={deed} is_live={not game.plumbing.signs_from(deed).is_empty()}/>
+    <Inlet deed={deed} is_live={not dig.plumbing.signs_from(deed).is_empty()}/>
   }
-  for sign in Sign.all { <Outlet plumbing={game.plumbing} sign={sign}/> }
-  for turn, past in game.lore.turns key turn {
+  for sign in Sign.all { <Outlet plumbing={dig.plumbing} sign={sign}/> }
+  for turn, past in dig.lore.turns key turn {
     for deed in past.deeds {
       <circle class="done {deed.name}" cx={year_x(deed_year(turn))} cy={deed_y(deed)} r="3.5"/>
     }

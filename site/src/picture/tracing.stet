@@ -1,7 +1,7 @@
 // The handbook's ancestry, on tracing paper that lies over the blueprint. Each custom is a stroke
 // along its deed's row, for as long as it lasted.
 import ../calendar { deed_year, first_turn_of, sign_year }
-import ../century { Century }
+import ../century { Dig }
 import ../customs { Custom }
 import ../epilogue { last_year }
 import ../reckoning
@@ -13,8 +13,8 @@ const lift = 13
 fn birth_x(custom: Custom) -> Int { year_x(sign_year(custom.born)) }
 fn stroke_y(custom: Custom) -> Int { deed_y(custom.belief.deed) - lift }
 
-pub view Tracing(game: Century, selected: Size?, on.select: Size) {
-  live customs = game.lore.customs
+pub view Tracing(dig: Dig, selected: Size?, on.select: Size) {
+  live customs = dig.lore.customs
   live family = if selected is some(id) { reckoning.lineage(@customs, id) } else { List<Size>() }
 
   <rect
@@ -34,7 +34,7 @@ pub view Tracing(game: Century, selected: Size?, on.select: Size) {
       />
     }
   }
-  if selected is some(id) { <Mistake game={game} custom={@customs[id]}/> }
+  if selected is some(id) { <Mistake dig={dig} custom={@customs[id]}/> }
   for custom in @customs {
     <g
       class="life {custom.stage().name}"
@@ -44,7 +44,7 @@ pub view Tracing(game: Century, selected: Size?, on.select: Size) {
       role="presentation"
       on.click={on.select(custom.id)}
     >
-      <Life custom={custom} heirs={reckoning.heirs(game, custom)}/>
+      <Life custom={custom} heirs={reckoning.heirs(dig, custom)}/>
     </g>
   }
 }
@@ -78,11 +78,11 @@ view Life(custom: Custom, heirs: [Int]) {
 }
 
 // The link that the staff imagined, and the one that really ran to their coincidence.
-view Mistake(game: Century, custom: Custom) {
+view Mistake(dig: Dig, custom: Custom) {
   live x = birth_x(custom)
   live y = stroke_y(custom)
-  live believed_y = sign_y(game.plumbing, custom.belief.sign)
-  live source = match reckoning.true_cause(game, custom.id) {
+  live believed_y = sign_y(dig.plumbing, custom.belief.sign)
+  live source = match reckoning.true_cause(dig, custom.id) {
     some(cause) => (year_x(deed_year(cause.turn)), deed_y(cause.deed))
     none => (year_x(sign_year(reckoning.turn_of_sign(custom))), siphon_y)
   }

@@ -3,7 +3,7 @@ import extra/tree_view
 import extra/viewers/trees
 import extra/zoomable { Zoomable }
 import ../calendar { sign_year }
-import ../century { Century }
+import ../century { Dig }
 import ../customs { Custom }
 import ../epilogue
 import ../phrases { rule }
@@ -12,8 +12,8 @@ import ../picture/sheet
 import ../picture/tracing { Tracing }
 import ../reckoning
 
-pub view Ancestry(game: Century) {
-  var selected = reckoning.most_notable(game.lore.customs)
+pub view Ancestry(dig: Dig) {
+  var selected = reckoning.most_notable(dig.lore.customs)
   var ink = 100
 
   <div class="ancestry">
@@ -24,10 +24,10 @@ pub view Ancestry(game: Century) {
           role="img"
           aria-label="Pipes and customs, by year"
         >
-          <Blueprint game={game}/>
+          <Blueprint dig={dig}/>
           <g class="overlay" opacity={F64(@ink) / 100.0}>
             <g class="laid">
-              <Tracing game={game} selected={@selected} on.select={@selected = value}/>
+              <Tracing dig={dig} selected={@selected} on.select={@selected = value}/>
             </g>
           </g>
         </svg>
@@ -38,8 +38,8 @@ pub view Ancestry(game: Century) {
       </div>
     </section>
     <div class="stories">
-      if @selected is some(id) { <Story game={game} custom={game.lore.customs[id]}/> }
-      <FamilyTree customs={game.lore.customs} selected={@selected} on.select={@selected = value}/>
+      if @selected is some(id) { <Story dig={dig} custom={dig.lore.customs[id]}/> }
+      <FamilyTree customs={dig.lore.customs} selected={@selected} on.select={@selected = value}/>
     </div>
   </div>
 }
@@ -55,16 +55,16 @@ view Legend() {
   </ul>
 }
 
-view Story(game: Century, custom: Custom) {
-  live verdict = reckoning.verdict(custom.belief, game.plumbing)
+view Story(dig: Dig, custom: Custom) {
+  live verdict = reckoning.verdict(custom.belief, dig.plumbing)
 
   <section class="paper story" aria-label="The chosen custom" aria-live="polite">
     <h2>"{custom.id + 1}. {rule(custom.belief)}"</h2>
     <p>{epilogue.origin(custom)}</p>
-    if epilogue.descent(game, custom) is some(descent) { <p>{descent}</p> }
-    <p>{epilogue.career(game, custom)}</p>
-    <p class="truth">{epilogue.explanation(game, custom)}</p>
-    <p class="truth">{epilogue.deed_truth(game.plumbing, custom.belief.deed)}</p>
+    if epilogue.descent(dig, custom) is some(descent) { <p>{descent}</p> }
+    <p>{epilogue.career(dig, custom)}</p>
+    <p class="truth">{epilogue.explanation(dig, custom)}</p>
+    <p class="truth">{epilogue.deed_truth(dig.plumbing, custom.belief.deed)}</p>
     <p class="verdict {@verdict.name}">{@verdict.label}</p>
   </section>
 }

@@ -1,13 +1,13 @@
 // The last screen, on which the works are dug up.
 import extra/data_table
-import ../century { Century }
+import ../century { Dig }
 import ../epilogue
 import ../events { Sign }
 import ./ancestry { Ancestry }
 import ./letter { Letter }
 
-pub view Ending(game: Century, works: Int, on.again, on.leave) {
-  live customs = game.lore.customs
+pub view Ending(dig: Dig, works: Int, on.again, on.leave) {
+  live customs = dig.lore.customs
 
   // The family tree scrolls to its chosen row as it appears, but the heading should be read first.
   task start_at_the_top {
@@ -19,19 +19,19 @@ pub view Ending(game: Century, works: Int, on.again, on.leave) {
   <main class="ending">
     <header>
       <p class="dates">"2000 · The diggers come to works no. {works}"</p>
-      <h1 tabindex="-1" autofocus>{epilogue.valve_truth(game.plumbing)}</h1>
+      <h1 tabindex="-1" autofocus>{epilogue.valve_truth(dig.plumbing)}</h1>
       <p class="summary">
-        "{epilogue.valve_record(game)} The staff invented {@customs.size.with_noun("custom", "customs")}, "
-        "and held to {game.lore.handbook().size} at the end. You leave "
-        "{epilogue.town_name(game.gauges.people)} of {game.gauges.people.with_commas()} people."
+        "{epilogue.valve_record(dig)} The staff invented {@customs.size.with_noun("custom", "customs")}, "
+        "and held to {dig.lore.handbook().size} at the end. You leave "
+        "{epilogue.town_name(dig.gauges.people)} of {dig.gauges.people.with_commas()} people."
       </p>
     </header>
-    <Ancestry game={game}/>
-    <Laws game={game}/>
+    <Ancestry dig={dig}/>
+    <Laws dig={dig}/>
     <section class="notes" aria-label="The notes">
       <h2>"All that was ever handed down"</h2>
       <div>
-        for keeper, note in game.notes key keeper { <Letter note={note} keeper={keeper}/> }
+        for keeper, note in dig.notes key keeper { <Letter note={note} keeper={keeper}/> }
       </div>
     </section>
     <footer>
@@ -41,7 +41,7 @@ pub view Ending(game: Century, works: Int, on.again, on.leave) {
   </main>
 }
 
-view Laws(game: Century) {
+view Laws(dig: Dig) {
   live columns = [
     data_table.column("sign", "Sign", sortable: false, width: 160),
     data_table.column("cause", "True cause", sortable: false, width: 220),
@@ -49,7 +49,7 @@ view Laws(game: Century) {
     data_table.column("seen", "Times seen", width: 130, numeric: true),
     data_table.column("theories", "Put down to", sortable: false),
   ]
-  live rows = Sign.all.map(sign => epilogue.law_row(game, sign))
+  live rows = Sign.all.map(sign => epilogue.law_row(dig, sign))
   live table = data_table.table(@rows, row => row.sign, @columns, is_paged: false)
 
   <section class="paper laws">
