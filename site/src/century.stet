@@ -11,7 +11,7 @@ import ./gauges { Effect, Gauges, top_level }
 import ./lore { Lore }
 import ./notes { Note }
 import ./orders { Orders }
-import ./plumbing { Law, Plumbing }
+import ./plumbing { Law, Plumbing, is_due }
 
 // The staff are this much warmer to a new keeper for each of their customs that the note preserves.
 pub const thanks_for_a_line = 2
@@ -31,7 +31,7 @@ pub type Finding = recurs(Sample, period: Int) | dated(Sample, caused: Int)
 spec fn obeys(turns: [Turn], plumbing: Plumbing) -> Bool {
   every at, turn in turns {
     every sign: Sign {
-      turn.signs.has(sign) == plumbing.law(sign).fires(turns[..at])
+      turn.signs.has(sign) == is_due(plumbing.law(sign), turns, at)
     }
   }
 }
@@ -95,9 +95,18 @@ fn draw_troubles(works: Int) -> List<Trouble> {
 pub fn Century.keeper(self) -> Int { @notes.size - 1 }
 
 pub fn Century.turn(self) -> Int { @lore.turns.size }
-pub fn Century.inherited_note(self) -> Note { @notes[@keeper()] }
+
+pub fn Century.inherited_note(self) -> Note {
+  claim result == @notes.last()
+
+  @notes[@keeper()]
+}
 
 pub fn Century.phase(self) -> Phase {
+  // There are ten keepers, and each takes five turns and then leaves a note.
+  claim (result == :ended) == (@notes.size == 11)
+  claim (result == :handover) == (@notes.size < 11 and @lore.turns.size == 5 * @notes.size)
+
   if @keeper() == keeper_count { return :ended }
   if keeper_at(@turn()) > @keeper() { return :handover }
   :trouble(@troubles[@turn()])

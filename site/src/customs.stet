@@ -6,6 +6,26 @@ pub type Link = brings | wards_off
 // That a deed brings a sign, or keeps it away.
 pub data Belief { deed: Deed, link: Link, sign: Sign }
 
+pub type Mark = confirmation | failure | blank
+
+// What the staff should chalk up for a turn. The claims use this and the code doesn't, so that a
+// slip in either is caught.
+pub spec fn mark(belief: Belief, turn: Turn) -> Mark {
+  was_done = turn.deeds.has(belief.deed)
+  if not was_done and not was_passed_over(belief.deed, turn) { return :blank }
+  match (belief.link, was_done, turn.signs.has(belief.sign)) {
+    (:brings, true, true) | (:brings, false, false) => :confirmation
+    (:wards_off, true, false) | (:wards_off, false, true) => :confirmation
+    else => :failure
+  }
+}
+
+// The keeper didn't do the deed, though it was on offer or on trial. The valve is always on offer.
+pub spec fn was_passed_over(deed: Deed, turn: Turn) -> Bool {
+  not turn.deeds.has(deed)
+    and (deed == :valve or deed.trouble == turn.trouble or turn.tested == deed)
+}
+
 // A taboo forbids its deed. Any other belief demands it.
 pub fn Belief.is_taboo(self) -> Bool { @link == :brings and not @sign.is_welcome }
 
@@ -21,15 +41,38 @@ fn Belief.predicts(self, turn: Turn) -> Bool {
   turn.signs.has(@sign) == expects_sign
 }
 
-pub fn Belief.is_confirmed_by(self, turn: Turn) -> Bool { @comes_up(turn) and @predicts(turn) }
-pub fn Belief.is_failed_by(self, turn: Turn) -> Bool { @comes_up(turn) and not @predicts(turn) }
+pub fn Belief.is_confirmed_by(self, turn: Turn) -> Bool {
+  claim result == (mark(self, turn) == :confirmation)
+
+  @comes_up(turn) and @predicts(turn)
+}
+
+pub fn Belief.is_failed_by(self, turn: Turn) -> Bool {
+  claim result == (mark(self, turn) == :failure)
+
+  @comes_up(turn) and not @predicts(turn)
+}
+
+// No turn bears out both a belief and its opposite, and the staff can't ignore a deed that was
+// done.
+pub proof fn evidence_cuts_one_way(deed: Deed, sign: Sign, turn: Turn) {
+  spec brings = Belief { deed, link: :brings, sign }
+  spec wards_off = Belief { deed, link: :wards_off, sign }
+  claim not (brings.is_confirmed_by(turn) and wards_off.is_confirmed_by(turn))
+  claim if turn.deeds.has(deed) { brings.is_failed_by(turn) or wards_off.is_failed_by(turn) }
+}
 
 pub fn Belief.is_defied_by(self, turn: Turn) -> Bool {
   @comes_up(turn) and turn.deeds.has(@deed) == @is_taboo()
 }
 
+pub spec fn percent_sure(confirmations: Int, failures: Int) -> Int {
+  100 * confirmations / max(1, confirmations + failures + 1)
+}
+
 // The staff's certainty, in percent. They keep one doubt in hand, so it never reaches 100.
 pub fn confidence(confirmations: u8, failures: u8) -> Int {
+  claim result == percent_sure(confirmations, failures)
   claim 0 <= result < 100
 
   // The staff are never more than half sure of something that has failed as often as it has held.
@@ -82,7 +125,13 @@ pub data Custom {
 }
 
 pub fn Custom.is_standing(self) -> Bool { @fate == :standing }
-pub fn Custom.confidence(self) -> Int { confidence(@confirmations, @failures) }
+
+pub fn Custom.confidence(self) -> Int {
+  claim result == percent_sure(@confirmations, @failures)
+
+  confidence(@confirmations, @failures)
+}
+
 pub fn Custom.stage(self) -> Stage { stage_at(@confidence()) }
 
 // The custom after the staff have chalked up one more turn.

@@ -1,6 +1,6 @@
 // What the staff have seen, and the handbook of customs that they've made of it.
 import ./calendar { is_on_crew, keeper_at, on_watch, turn_count }
-import ./customs { Belief, Custom }
+import ./customs { Belief, Custom, mark, percent_sure }
 import ./events { Deed, Sign, Turn }
 
 // The staff take up no more customs than this at once, unless the new one is about the valve.
@@ -15,9 +15,11 @@ spec fn is_coincidence(belief: Belief, turns: [Turn], at: Int) -> Bool {
   }
 }
 
+// Each of the staff serves three keepers, and retires with the one who has their own number.
+spec fn is_serving(member: Int, keeper: Int) -> Bool { member - 2 <= keeper <= member }
+
 spec fn is_witnessed(custom: Custom, turns: [Turn]) -> Bool {
-  is_coincidence(custom.belief, turns, custom.born)
-    and is_on_crew(custom.witness, keeper_at(custom.born))
+  is_coincidence(custom.belief, turns, custom.born) and is_serving(custom.witness, custom.born / 5)
 }
 
 // The custom's counts are those of every turn in its life, and a standing one has missed none.
@@ -25,14 +27,18 @@ spec fn is_counted(custom: Custom, turns: [Turn]) -> Bool {
   custom.born < custom.until <= turns.size
     and (custom.until == turns.size or not custom.is_standing())
     and custom.confirmations
-      == turns[custom.born..custom.until].count(turn => custom.belief.is_confirmed_by(turn))
+      == turns[custom.born..custom.until].count(turn => mark(custom.belief, turn) == :confirmation)
     and custom.failures
-      == turns[custom.born..custom.until].count(turn => custom.belief.is_failed_by(turn))
+      == turns[custom.born..custom.until].count(turn => mark(custom.belief, turn) == :failure)
 }
 
 pub type Lore { pub readonly turns: List<Turn> = [], pub readonly customs: List<Custom> = [] }
   claim every custom in @customs { is_witnessed(custom, @turns) }
   claim every custom in @customs { is_counted(custom, @turns) }
+  // A custom is given up exactly when its confidence has fallen below 30%.
+  claim every custom in @customs {
+    (custom.fate == :disproved) == (percent_sure(custom.confirmations, custom.failures) < 30)
+  }
   // Nothing is its own ancestor.
   claim every id, custom in @customs {
     custom.id == id and if custom.parent is some(parent) { parent < id }
@@ -101,7 +107,7 @@ fn steered(custom: Custom, deed: Deed, turn: Turn) -> Bool {
 }
 
 pub fn Lore.drop(edit self, id: Size) {
-  require id < @customs.size
+  proved require id < @customs.size and @customs[id].fate == :standing
   claim @turns == old @turns
 
   @customs[id].fate = :dropped

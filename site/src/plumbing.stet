@@ -9,8 +9,23 @@ pub type Period = Int where 5 <= it <= 7
 // A pipe carries a deed to a sign. A siphon fills and empties by itself, whatever anyone does.
 pub type Law = pipe(cause: Deed, delay: Delay) | siphon(period: Period)
 
+// What a law means, for the claims. It's kept apart from `fires`, so that a slip there is caught.
+pub spec fn is_due(law: Law, turns: [Turn], at: Int) -> Bool {
+  match law {
+    :pipe(cause, delay) => 0 <= at - delay < turns.size and turns[at - delay].deeds.has(cause)
+    :siphon(period) => at / period * period == at
+  }
+}
+
 // Whether the law's sign shows in the turn that comes after `past`.
 pub fn Law.fires(self, past: [Turn]) -> Bool {
+  claim result == is_due(self, past, past.size)
+
+  // No pipe gives a sign unless its deed was done five, seven or nine years before.
+  claim if result and self is :pipe(cause, _) {
+    any at, turn in past { turn.deeds.has(cause) and 2 <= past.size - at <= 4 }
+  }
+
   match self {
     :pipe(cause, delay) => past.size >= delay and past[past.size - delay].deeds.has(cause)
     :siphon(period) => past.size % period == 0
@@ -22,7 +37,7 @@ pub type Plumbing { laws: List<Law> } where laws.size == Sign.all.size
 pub fn Plumbing.law(self, sign: Sign) -> Law { @laws[Int(sign)] }
 
 pub fn Plumbing.signs_after(self, past: [Turn]) -> List<Sign> {
-  claim every sign: Sign { result.has(sign) == @law(sign).fires(past) }
+  claim every sign: Sign { result.has(sign) == is_due(@law(sign), past, past.size) }
 
   Sign.all.filter(sign => @law(sign).fires(past))
 }
