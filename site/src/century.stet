@@ -8,7 +8,7 @@ import ./calendar { keeper_at, keeper_count, turn_count, turns_per_keeper }
 import ./customs { Custom }
 import ./events { Deed, Sign, Trouble, Turn }
 import ./gauges { Effect, Gauges, top_level }
-import ./lore { Lore }
+import ./lore { Lore, keeps_history }
 import ./notes { Note }
 import ./orders { Orders }
 import ./plumbing { Law, Plumbing, is_due }
@@ -56,6 +56,14 @@ pub type Century {
   }
   claim every later, sample in @samples {
     every earlier in 0..later { @samples[earlier].turn / 5 != sample.turn / 5 }
+  }
+  // No move changes a law, or rewrites what has happened. That goes for any that's added later too.
+  claim every method {
+    identical(@plumbing, old @plumbing) and @troubles == old @troubles
+  }
+  claim every method { keeps_history(old @lore, @lore) }
+  claim every method {
+    @notes.size >= old @notes.size and @notes[..old @notes.size] == old @notes
   }
 
 // What the diggers find in 2000. The ending is drawn from this.

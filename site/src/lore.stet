@@ -32,6 +32,21 @@ spec fn is_counted(custom: Custom, turns: [Turn]) -> Bool {
       == turns[custom.born..custom.until].count(turn => mark(custom.belief, turn) == :failure)
 }
 
+// A custom is never lost or retold, its counts never fall, and once it has ended it never changes.
+spec fn is_continued(was: Custom, now: Custom) -> Bool {
+  (now.belief, now.born, now.witness, now.parent) == (was.belief, was.born, was.witness, was.parent)
+    and now.confirmations >= was.confirmations
+    and now.failures >= was.failures
+    and (was.fate == :standing or now == was)
+}
+
+pub spec fn keeps_history(before: Lore, after: Lore) -> Bool {
+  after.turns.size >= before.turns.size
+    and after.turns[..before.turns.size] == before.turns
+    and after.customs.size >= before.customs.size
+    and every id, custom in before.customs { is_continued(custom, after.customs[id]) }
+}
+
 pub type Lore { pub readonly turns: List<Turn> = [], pub readonly customs: List<Custom> = [] }
   claim every custom in @customs { is_witnessed(custom, @turns) }
   claim every custom in @customs { is_counted(custom, @turns) }
@@ -43,6 +58,7 @@ pub type Lore { pub readonly turns: List<Turn> = [], pub readonly customs: List<
   claim every id, custom in @customs {
     custom.id == id and if custom.parent is some(parent) { parent < id }
   }
+  claim every method { keeps_history(old self, self) }
 
 pub fn Lore.new() -> Lore { Lore {} }
 
