@@ -8,7 +8,7 @@ import ./calendar { keeper_at, keeper_count, turn_count, turns_per_keeper }
 import ./customs { Custom }
 import ./events { Deed, Sign, Trouble, Turn }
 import ./gauges { Effect, Gauges, top_level }
-import ./lore { Lore, keeps_history }
+import ./lore { Lore, after_handover, has_watched, keeps_history }
 import ./notes { Note }
 import ./orders { Orders }
 import ./plumbing { Law, Plumbing, is_due }
@@ -156,6 +156,36 @@ pub fn Century.play(edit self, move: Move) -> Bool {
     @notes == old @notes
   }
 
+  // The staff watch every turn. No other move adds a turn or a custom.
+  claim if result and move is :meet(_) {
+    has_watched(old @lore, @lore, @lore.turns[old @turn()])
+  } else {
+    @turn() == old @turn() and @lore.customs.size == old @lore.customs.size
+  }
+
+  claim if move is :analyze(_) { @lore == old @lore }
+
+  claim if result and move is :drop(deed) {
+    every id, custom in old @lore.customs {
+      @lore.customs[id]
+        == if custom.fate == :standing and custom.belief.deed == deed {
+          Custom { ..custom, fate: :dropped }
+        } else {
+          custom
+        }
+    }
+  }
+
+  claim if result and move is :hand_over(note) {
+    every id, custom in old @lore.customs {
+      @lore.customs[id] == after_handover(
+        custom,
+        note.lines.any(line => notes.states(line, custom.belief)),
+        @keeper(),
+      )
+    }
+  }
+
   match move {
     :meet(given) => @meet(given)
     :drop(deed) => @drop(deed)
@@ -233,6 +263,12 @@ pub fn Century.finding(self) -> Finding? {
 
 // The deeds whose customs these lines would preserve.
 pub fn Century.preserved_by(self, lines: [Text]) -> List<Deed> {
+  claim every custom in @lore.customs {
+    if custom.fate == :standing {
+      result.has(custom.belief.deed) == lines.any(line => notes.states(line, custom.belief))
+    }
+  }
+
   @lore.handbook()
     .filter(custom => lines.any(line => notes.states(line, custom.belief)))
     .map(custom => custom.belief.deed)

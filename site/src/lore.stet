@@ -47,6 +47,52 @@ pub spec fn keeps_history(before: Lore, after: Lore) -> Bool {
     and every id, custom in before.customs { is_continued(custom, after.customs[id]) }
 }
 
+// Something came from the pipes in the latest turn, or a nuisance went.
+spec fn has_news(turns: [Turn]) -> Bool {
+  (turns.size >= 1 and turns[turns.size - 1].signs.size > 0)
+    or (turns.size >= 2 and any sign in turns[turns.size - 2].signs { not sign.is_welcome })
+}
+
+// No custom stands about the deed, and the handbook has room. It always has room for the valve.
+spec fn is_open(deed: Deed, customs: [Custom]) -> Bool {
+  (every custom in customs { custom.fate != :standing or custom.belief.deed != deed })
+    and (deed == :valve or customs.count(custom => custom.fate == :standing) < 6)
+}
+
+// Over one turn, the staff adopt exactly one custom if there's news and an open deed to credit with
+// it, and otherwise none. They credit the first such deed. No custom ends unless it's disproved.
+pub spec fn has_watched(before: Lore, after: Lore, turn: Turn) -> Bool {
+  earlier = after.customs[..min(before.customs.size, after.customs.size)]
+  suspect = turn.deeds.first_where(deed => is_open(deed, earlier))
+  adopted = after.customs[earlier.size..]
+  after.turns == before.turns + [turn]
+    and adopted.size == (if has_news(after.turns) and suspect is not none { 1 } else { 0 })
+    and (every custom in adopted {
+      custom.belief.deed == suspect
+        and custom.born == before.turns.size
+        and custom.fate == :standing
+    })
+    and every id, custom in earlier {
+      custom.fate == before.customs[id].fate or custom.fate == :disproved
+    }
+}
+
+// A custom lasts through a handover if it's written down, its witness stays on, or it's a ritual.
+pub spec fn after_handover(custom: Custom, is_written: Bool, next_keeper: Int) -> Custom {
+  lasts = is_written
+    or is_serving(custom.witness, next_keeper)
+    or percent_sure(custom.confirmations, custom.failures) >= 75
+  if custom.fate == :standing and not lasts {
+    Custom { ..custom, fate: :forgotten }
+  } else {
+    custom
+  }
+}
+
+spec fn takes_room(custom: Custom) -> Bool {
+  custom.fate == :standing and custom.belief.deed != :valve
+}
+
 pub type Lore { pub readonly turns: List<Turn> = [], pub readonly customs: List<Custom> = [] }
   claim every custom in @customs { is_witnessed(custom, @turns) }
   claim every custom in @customs { is_counted(custom, @turns) }
@@ -58,6 +104,15 @@ pub type Lore { pub readonly turns: List<Turn> = [], pub readonly customs: List<
   claim every id, custom in @customs {
     custom.id == id and if custom.parent is some(parent) { parent < id }
   }
+  // There's one standing custom to a deed, and room for six besides the valve's.
+  claim every id, custom in @customs {
+    every earlier in 0..id {
+      custom.fate != :standing
+        or @customs[earlier].fate != :standing
+        or @customs[earlier].belief.deed != custom.belief.deed
+    }
+  }
+  claim @customs.count(takes_room) <= 6
   claim every method { keeps_history(old self, self) }
 
 pub fn Lore.new() -> Lore { Lore {} }
@@ -71,9 +126,11 @@ pub fn Lore.custom_about(self, deed: Deed) -> Custom? {
 // The staff watch a turn, judge their customs by it, and may take up one more.
 pub fn Lore.witness(edit self, turn: Turn) {
   proved require @turns.size < turn_count
-  claim @turns == old @turns + [turn]
+  claim has_watched(old self, self, turn)
 
   var judged = @customs.map(custom => custom.judged_by(turn))
+  proof endings_free_room(@customs, judged)
+  prove judged.count(takes_room) <= judged.count(custom => custom.fate == :standing)
   if noticed(turn, @turns, judged) is some(belief) {
     judged.push(Custom {
       id: judged.size,
@@ -91,6 +148,10 @@ pub fn Lore.witness(edit self, turn: Turn) {
 
 // The staff credit whatever has changed to the first of the turn's deeds that has no custom yet.
 fn noticed(turn: Turn, past: [Turn], customs: [Custom]) -> Belief? {
+  claim if result is some(belief) {
+    belief.deed == turn.deeds.first_where(deed => is_open(deed, customs))
+  }
+
   deed = try turn.deeds.first_where(deed => has_room_for(deed, customs))
   if turn.signs.first() is some(sign) { return Belief { deed, link: :brings, sign } }
 
@@ -100,6 +161,8 @@ fn noticed(turn: Turn, past: [Turn], customs: [Custom]) -> Belief? {
 }
 
 fn has_room_for(deed: Deed, customs: [Custom]) -> Bool {
+  claim result == is_open(deed, customs)
+
   is_taken = customs.any(custom => custom.is_standing() and custom.belief.deed == deed)
   not is_taken and (deed == :valve or customs.count(custom => custom.is_standing()) < handbook_room)
 }
@@ -138,6 +201,9 @@ pub fn would_last(custom: Custom, written: [Deed], next_keeper: Int) -> Bool {
 
 pub fn Lore.change_keeper(edit self, written: [Deed], next_keeper: Int) {
   claim @turns == old @turns
+  claim @customs == (old @customs).map(custom => {
+    after_handover(custom, written.has(custom.belief.deed), next_keeper)
+  })
 
   // A handover never touches a custom that's written down.
   claim every id, custom in old @customs {
@@ -148,4 +214,19 @@ pub fn Lore.change_keeper(edit self, written: [Deed], next_keeper: Int) {
     is_lost = custom.is_standing() and not would_last(custom, written, next_keeper)
     if is_lost { Custom { ..custom, fate: :forgotten } } else { custom }
   })
+
+  proof endings_free_room(old @customs, @customs)
+}
+
+proof fn endings_free_room(before: [Custom], after: [Custom]) {
+  require after.size == before.size
+  require every id, custom in after {
+    if takes_room(custom) { takes_room(before[id]) }
+  }
+
+  claim after.count(takes_room) <= before.count(takes_room)
+
+  if after.size > 0 {
+    endings_free_room(before[..after.size - 1], after[..after.size - 1])
+  }
 }
