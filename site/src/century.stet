@@ -5,12 +5,12 @@ part secrecy
 import json { Json }
 import random
 import ./calendar { keeper_at, keeper_count, turn_count, turns_per_keeper }
-import ./customs { Custom }
+import ./customs { Custom, price_of }
 import ./events { Deed, Sign, Trouble, Turn }
-import ./gauges { Effect, Gauges, top_level }
+import ./gauges { Gauges, is_settled, top_level }
 import ./lore { Lore, after_handover, has_watched, keeps_history }
 import ./notes { Note }
-import ./orders { Orders }
+import ./orders { Orders, is_as_ordered, penalty }
 import ./plumbing { Law, Plumbing, is_due }
 
 // The staff are this much warmer to a new keeper for each of their customs that the note preserves.
@@ -133,6 +133,26 @@ pub fn Century.dig_up(self) -> Dig? {
   Dig { plumbing: @plumbing, lore: @lore, notes: @notes, gauges: @gauges }
 }
 
+// A turn costs its response, any trial's fee and each custom that it defies, and brings the
+// springs, the rates and whatever its signs do.
+spec fn is_charged(
+  before: Gauges,
+  after: Gauges,
+  response: Deed,
+  turn: Turn,
+  handbook: [Custom],
+) -> Bool {
+  fee = if turn.tested is none { 0 } else { 2 }
+  defiance = handbook.sum(custom => penalty(custom, turn))
+  is_settled(
+    before,
+    after,
+    response.water + turn.signs.sum(sign => sign.water) + 2 - before.people / 5000,
+    response.money + turn.signs.sum(sign => sign.money) + 1 - fee,
+    response.goodwill + turn.signs.sum(sign => sign.goodwill) - defiance,
+  )
+}
+
 // Makes a move if the rules allow it now, and returns whether they did.
 pub fn Century.play(edit self, move: Move) -> Bool {
   claim identical(@plumbing, old @plumbing)
@@ -185,6 +205,27 @@ pub fn Century.play(edit self, move: Move) -> Bool {
       )
     }
   }
+
+  // Each move is paid for.
+  claim if result and move is :meet(given) {
+    is_as_ordered(@lore.turns[old @turn()], given, old @lore.handbook())
+      and is_charged(
+        old @gauges,
+        @gauges,
+        given.response,
+        @lore.turns[old @turn()],
+        old @lore.handbook(),
+      )
+  }
+
+  claim if move is :drop(deed) and old @lore.custom_about(deed) is some(custom) {
+    result == (old @phase() != :ended and old @gauges.goodwill >= price_of(custom))
+      and if result {
+        @gauges == Gauges { ..old @gauges, goodwill: old @gauges.goodwill - price_of(custom) }
+      }
+  }
+
+  claim if move is :analyze(_) { @gauges == old @gauges }
 
   match move {
     :meet(given) => @meet(given)

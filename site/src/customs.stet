@@ -124,6 +124,13 @@ pub data Custom {
   fate: Fate = :standing,
 }
 
+// The goodwill that it should cost to defy or drop a custom: 1 for a hunch, 2 for a habit and 4 for
+// a ritual.
+pub spec fn price_of(custom: Custom) -> Int {
+  percent = percent_sure(custom.confirmations, custom.failures)
+  if percent < 60 { 1 } else if percent < 75 { 2 } else { 4 }
+}
+
 pub fn Custom.is_standing(self) -> Bool { @fate == :standing }
 
 pub fn Custom.confidence(self) -> Int {
@@ -132,7 +139,11 @@ pub fn Custom.confidence(self) -> Int {
   confidence(@confirmations, @failures)
 }
 
-pub fn Custom.stage(self) -> Stage { stage_at(@confidence()) }
+pub fn Custom.stage(self) -> Stage {
+  claim result.price == price_of(self)
+
+  stage_at(@confidence())
+}
 
 // The custom after the staff have chalked up one more turn.
 pub fn Custom.judged_by(self, turn: Turn) -> Custom {

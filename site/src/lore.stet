@@ -117,9 +117,21 @@ pub type Lore { pub readonly turns: List<Turn> = [], pub readonly customs: List<
 
 pub fn Lore.new() -> Lore { Lore {} }
 
-pub fn Lore.handbook(self) -> List<Custom> { @customs.filter(custom => custom.is_standing()) }
+pub fn Lore.handbook(self) -> List<Custom> {
+  claim result == @customs.filter(custom => custom.fate == :standing)
+
+  @customs.filter(custom => custom.is_standing())
+}
 
 pub fn Lore.custom_about(self, deed: Deed) -> Custom? {
+  claim if result is some(found) {
+    @customs.has(found) and found.fate == :standing and found.belief.deed == deed
+  }
+
+  claim every custom in @customs {
+    if custom.fate == :standing and custom.belief.deed == deed { result == custom }
+  }
+
   @customs.first_where(custom => custom.is_standing() and custom.belief.deed == deed)
 }
 
