@@ -32,6 +32,17 @@ spec fn is_counted(custom: Custom, turns: [Turn]) -> Bool {
       == turns[custom.born..custom.until].count(turn => mark(custom.belief, turn) == :failure)
 }
 
+// A parent is about the same deed, or else it forbade a response that the keeper passed over in
+// choosing this one. The response is the first deed after any turn of the valve.
+spec fn could_descend(deed: Deed, parent: Belief, turn: Turn) -> Bool {
+  parent.deed == deed
+    or (parent.link == :brings
+      and not parent.sign.is_welcome
+      and parent.deed.trouble == turn.trouble
+      and not turn.deeds.has(parent.deed)
+      and deed == turn.deeds.first_where(done => done != :valve))
+}
+
 // A custom is never lost or retold, its counts never fall, and once it has ended it never changes.
 spec fn is_continued(was: Custom, now: Custom) -> Bool {
   (now.belief, now.born, now.witness, now.parent) == (was.belief, was.born, was.witness, was.parent)
@@ -103,6 +114,11 @@ pub type Lore { pub readonly turns: List<Turn> = [], pub readonly customs: List<
   // Nothing is its own ancestor.
   claim every id, custom in @customs {
     custom.id == id and if custom.parent is some(parent) { parent < id }
+  }
+  claim every custom in @customs {
+    if custom.parent is some(parent) {
+      could_descend(custom.belief.deed, @customs[parent].belief, @turns[custom.born])
+    }
   }
   // There's one standing custom to a deed, and room for six besides the valve's.
   claim every id, custom in @customs {
@@ -190,10 +206,13 @@ fn parent_of(belief: Belief, turn: Turn, earlier: [Custom]) -> Size? {
 }
 
 // Whether the keeper obeyed this custom in choosing the deed from a trouble's three responses.
+// A deed that was only staged for a trial is neither a choice nor obedience.
 fn steered(custom: Custom, deed: Deed, turn: Turn) -> Bool {
   custom.is_standing()
+    and deed == turn.deeds.first_where(done => done != :valve)
     and deed.trouble == turn.trouble
     and custom.belief.deed.trouble == turn.trouble
+    and (custom.belief.is_taboo() or custom.belief.deed == deed)
     and not custom.belief.is_defied_by(turn)
 }
 

@@ -38,6 +38,20 @@ test "a disproved custom is the parent of the one that replaces it" {
     == [(:disproved, none), (:standing, some(0))]
 }
 
+test "a deed that was staged for a trial wasn't steered to by another custom" {
+  var lore = lore_of([(:ice, [:fountain]), (:bell, [:eels]), (:bell, [])])
+  lore.witness(Turn { trouble: :lull, deeds: [:ice, :bell], signs: [:fountain], tested: :bell })
+  expect lore.customs.map(custom => (custom.belief.deed, custom.parent))
+    == [(:ice, none), (:bell, none), (:bell, some(1))]
+}
+
+test "a rite that was staged for a trial didn't steer the keeper to another deed" {
+  var lore = lore_of([(:ice, [:fountain])])
+  lore.witness(Turn { trouble: :lull, deeds: [:bell, :ice], signs: [:fountain], tested: :ice })
+  expect lore.customs.map(custom => (custom.belief.deed, custom.parent))
+    == [(:ice, none), (:bell, none)]
+}
+
 test "a full handbook has room only for the valve" {
   deeds: List<Deed> = [:bell, :ice, :clamp, :relay, :books, :lunch, :well, :valve]
   var lore = Lore()
