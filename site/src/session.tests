@@ -1,5 +1,5 @@
 import test_tabs { css, open_tab }
-import ./helpers { busy_century, open_game, readings }
+import ./helpers { busy_century, choose, first_term, open_game, readings, saved_moves }
 
 with test_tabs
 
@@ -53,4 +53,53 @@ test "the browser gives a works its recorded laws, and keeps its number for a se
     ]
   tab.click("Keep these again, knowing what you know")
   expect tab.stored(:local, "century") == json.encode(Save { works: 9999 })
+}
+
+test "a tab that missed another's move catches up, and doesn't answer a trouble it never showed" {
+  // The next two troubles are both droughts, so the rules alone would accept this order.
+  tab = open_game(first_term()[..2])
+  tab.click("Turn the valve as well")
+  tab.store(
+    :local,
+    "century",
+    json.encode(Save { works: helpers.works, moves: first_term()[..3] }),
+    is_heard: false,
+  )
+  choose(tab, :well)
+  expect saved_moves(tab) == first_term()[..3] and tab.texts(css(".year")) == ["1906"]
+  expect not tab.is_checked("Turn the valve as well")
+}
+
+test "a note that another tab has left isn't replaced, or followed by a second" {
+  tab = open_game(first_term())
+  for line in 1..=3 { tab.type("Line {line}", "Too late") }
+  moves = first_term() + [helpers.hand_over(["a", "b", "c"])]
+  tab.store(:local, "century", json.encode(Save { works: helpers.works, moves }), is_heard: false)
+  tab.click("Leave the note")
+  expect saved_moves(tab) == moves and tab.texts(css("dialog .letter li")) == ["a", "b", "c"]
+}
+
+test "two tabs write one note, and the successor finds it in both" {
+  first = open_game(first_term())
+  second = open_tab("/")
+  first.type("Line 1", "From one")
+  second.type("Line 2", "From the other")
+  first.type("Line 3", "From one again")
+  second.click("Leave the note")
+  for tab in [first, second] {
+    expect tab.texts(css("dialog .letter li")) == ["From one", "From the other", "From one again"]
+    tab.click("Take the keys")
+    expect [1, 2, 3].all(line => tab.value("Line {line}") == "")
+  }
+}
+
+test "a custom that hardens in another tab isn't dropped at a price that the keeper never saw" {
+  first = open_game(first_term()[..3])
+  second = open_tab("/")
+  first.click(css("#custom-pumps .drop"))
+  expect first.is_visible("It will cost you 1 goodwill.")
+  choose(second, :ration)
+  first.click("Strike it out")
+  expect saved_moves(first) == first_term()[..4]
+  expect first.texts(css("#custom-pumps .drop")) == ["Drop (−2)"]
 }
