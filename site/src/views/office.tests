@@ -1,7 +1,10 @@
-import test_tabs { css }
-import ../century { Century }
+import test_tabs { BrowserTab, css }
+import ../century { Century, Move }
 import ../events { Deed, Turn }
-import ../helpers { choose, meet, open_game }
+import ../gauges { Gauges }
+import ../helpers { busy_century, choose, meet, open_game, readings, saved_moves }
+import ../journal
+import ../phrases
 import ../plumbing { Plumbing }
 
 with test_tabs
@@ -50,4 +53,79 @@ test "nothing on the screen tells a deed that's piped from one that isn't" {
   set_time_limit(120s)
   (piped, idle) = lookalikes(Deed.all[each(0..Deed.all.size)])
   expect screens_at(piped) == screens_at(idle)
+}
+
+fn make_by_hand(tab: BrowserTab, move: Move) {
+  match move {
+    :meet(given) => {
+      if given.turns_valve { tab.click("Turn the valve as well") }
+      if given.trial is some(deed) { tab.click(css("#custom-{deed.name} .test")) }
+      choose(tab, given.response)
+    }
+    :drop(deed) => {
+      tab.click(css("#custom-{deed.name} .drop"))
+      tab.click("Strike it out")
+    }
+    :analyze(sign) => tab.click("Ask the analyst about {phrases.of_sign(sign).noun}")
+    :hand_over(note) => {
+      for position, line in note.lines { tab.type("Line {position + 1}", line) }
+      tab.click("Leave the note")
+      expect tab.texts(css("dialog .letter li")) == note.lines
+      tab.click("Take the keys")
+    }
+  }
+}
+
+fn expect_handbook(tab: BrowserTab, game: Century) {
+  entries = game.lore.handbook().flat_map(custom => {
+    (confirmed, failed) = (Int(custom.confirmations), Int(custom.failures))
+    percent = 100 * confirmed / (confirmed + failed + 1)
+    (stage, price) = if percent < 60 {
+      ("hunch", 1)
+    } else if percent < 75 {
+      ("habit", 2)
+    } else {
+      ("ritual", 4)
+    }
+
+    [
+      phrases.rule(custom.belief),
+      "{stage} {percent}%",
+      "{confirmed} confirmed, {failed} failed",
+      "Drop (−{price})",
+    ]
+  })
+
+  expect tab.texts(css(".custom h3, .custom .stage, .custom .count, .custom .drop")) == entries
+}
+
+// Only the present keeper's own turns are reported, and a finding only beside its own sample.
+fn expect_report(tab: BrowserTab, game: Century) {
+  term = game.lore.turns[5 * game.keeper()..]
+  signs = term.last()?.signs else []
+  expect tab.texts(css(".happening strong")) == signs.map(sign => Text(phrases.of_sign(sign).news))
+  expect tab.count(css(".logbook li")) == term.sum(turn => 1 + turn.signs.size)
+
+  is_fresh = not term.is_empty() and game.samples.last()?.turn == game.turn() - 1
+  expect tab.count(css(".report .finding")) == Int(is_fresh)
+  expect tab.texts(css(".logbook .finding")).first() == journal.finding(game)
+}
+
+test "every kind of move is saved as it was given, and the page then shows what the rules say" {
+  set_time_limit(120s)
+  number = each(101, 9999)
+  moves = busy_century(number)
+  tab = open_game([], number: number)
+  var game = Century(number)
+
+  // The last note leads to the ending, which has tests of its own.
+  for at, move in moves[..moves.size - 1] {
+    make_by_hand(tab, move)
+    expect game.play(move) and saved_moves(tab) == moves[..at + 1]
+    Gauges { water, money, goodwill, people } = game.gauges
+    expect readings(tab) == ["{water}", "{money}", "{goodwill}", people.with_commas()]
+    expect tab.texts(css(".letter li")) == game.inherited_note().lines
+    expect_handbook(tab, game)
+    expect_report(tab, game)
+  }
 }
