@@ -206,7 +206,7 @@ pub fn Century.play(edit self, move: Move) -> Bool {
     }
   }
 
-  // Each move is paid for.
+  // Orders and drops are paid for, and the analyst is free.
   claim if result and move is :meet(given) {
     is_as_ordered(@lore.turns[old @turn()], given, old @lore.handbook())
       and is_charged(
@@ -227,6 +227,13 @@ pub fn Century.play(edit self, move: Move) -> Bool {
 
   claim if move is :analyze(_) { @gauges == old @gauges }
 
+  // The analyst gets a sample only when she's asked, and it's the sign that she was asked about.
+  claim if result and move is :analyze(sign) {
+    @samples == old @samples + [Sample { sign, turn: @turn() - 1 }]
+  } else {
+    @samples == old @samples
+  }
+
   match move {
     :meet(given) => @meet(given)
     :drop(deed) => @drop(deed)
@@ -243,8 +250,13 @@ fn Century.meet(edit self, given: Orders) -> Bool {
   handbook = @lore.handbook()
   signs = @plumbing.signs_after(@lore.turns)
   effect = given.cost(trouble, handbook).plus(@gauges.upkeep()).plus(events.effect_of(signs))
+  turn = Turn { ..given.carried_out(trouble, handbook), signs }
+
+  // The orders are priced before the signs show, which makes no difference to what was defied.
+  prove handbook.sum(custom => penalty(custom, turn))
+    == handbook.sum(custom => penalty(custom, given.carried_out(trouble, handbook)))
   @gauges = @gauges.after(effect)
-  @lore.witness(Turn { ..given.carried_out(trouble, handbook), signs })
+  @lore.witness(turn)
   true
 }
 
