@@ -26,29 +26,67 @@ century. At some works, the valve isn't connected to anything.
 
 ## The rules that it keeps
 
-**The plumbing never changes its laws.** It's proved that no move changes a law or a past year, and
-that every sign in the century showed exactly when its law says. That a law means "so many turns
-after its deed", or "every so many turns", is only tested, and so is the drawing of laws from a
-works number.
+The proofs are about the game's rules. None is about what the page draws or the browser saves.
 
-**Staff adopt a custom only from a coincidence that they witnessed.** It's proved that every custom
-dates from a turn in which its deed was done and its sign then came, or went, and that its witness
-was on the crew at the time. That they do adopt one, and which they pick, is only tested.
+**The plumbing never changes its laws.**
+- *Proved:* No move changes a law or a past year, and a replay has the laws of its works number. A
+  piped sign shows exactly when its deed was done its delay before, and a siphon's shows exactly at
+  each multiple of its period.
+- *Only tested:* Which laws and troubles a number draws. All 9,999 works are compared with a record.
+  So are a hundred whole centuries and a saved game, so that a change which would alter games in
+  progress is noticed.
 
-**Confidence follows their count.** It's confirmations ÷ (confirmations + failures + 1). It's proved
-that the two counts cover every turn of a custom's life, that a confirmation never lowers confidence
-and a failure never raises it, and that a surer custom never has a lower price. Which turns count as
-a confirmation or a failure is only tested, and so is charging the price.
+**Until 2000, a keeper learns of the laws only by the signs and the analyst.**
+- *Proved:* Two games that differ only in their plumbing accept the same moves, and stay alike until
+  their signs differ. The analyst takes at most one sign in a term, is never wrong, and tells only
+  its timing. The works can be dug up exactly when the last note has been left.
+- *Checked by the compiler:* Only `century` can read a game's plumbing or build one from a number,
+  and only `session` can make moves, so a view can't play ahead.
+- *Only tested:* That those two modules don't pass the secret on in some new way. For each deed, a
+  test compares the text of a first term's screens at two works that look alike, of which only one
+  pipes that deed. A player who reads the source can of course work the laws out from the number.
 
-**Each successor receives exactly the three lines that you left.** It's proved that a note is three
-lines, made to the letter from those given, that it's what the next keeper inherits, and that no
-move alters an earlier one. Carrying the lines from the fields to the rules, through the browser's
-storage and back to the screen, is only tested.
+**Staff adopt a custom only from a coincidence that they witnessed.**
+- *Proved:* Every custom dates from a turn in which its deed was done and its sign then came, or
+  went, and its witness was on the crew at the time. When a sign comes or a nuisance goes, they adopt
+  exactly one custom, if one of the turn's deeds has none and there's room for it. No other move adds
+  one. A custom keeps its belief, birth, witness and parent, and one that has ended never changes.
+  It ends only by being disproved, dropped or forgotten, as the rules below say. Its parent is about
+  the same deed, or is a taboo that the keeper obeyed in choosing that deed.
+- *Only tested:* That the valve is suspected first, which of several signs, witnesses or parents is
+  picked, and whether a line of a note states a custom.
+
+**Confidence follows their count.** It's confirmations ÷ (confirmations + failures + 1), and below
+30% a custom is given up.
+- *Proved:* That formula and that limit, which turns are a confirmation or a failure, and that the
+  two counts are those of every turn in a custom's life. A confirmation never lowers confidence, a
+  failure never raises it, and a surer custom never has a lower price.
+- *Only tested:* That the handbook shows those figures.
+
+**Customs are costly to defy.** The price is 1 goodwill, 2 from 60% confidence, and 4 from 75%.
+- *Proved:* A turn does just the deeds that were ordered or staged for a trial. It moves the gauges
+  by exactly its response, its signs, the upkeep, any trial's fee, and the price of each custom that
+  it defies, apart from one on trial. The price escapes only in what a full dial would have spilled,
+  or once the water has run out too. A drop costs the same price, and is refused to a keeper who
+  can't pay it.
+- *Only tested:* The figures for each deed and sign, the goodwill that a note earns, and the costs
+  that the buttons show.
+
+**Each successor receives exactly the three lines that you left.**
+- *Proved:* Any three lines that are written and fit make a note, to the letter. It's what the next
+  keeper inherits, and no move alters an earlier one.
+- *Only tested:* Carrying the lines from the fields to the rules, through the browser's storage and
+  back to the screen. That's tried with odd spaces, capitals, quotes and accents, and with two tabs.
+  A `tested claim` compares the draft with its note after every event of every page test.
 
 It's also proved that any of a trouble's three responses is accepted when there's no trial, however
 poor the keeper, and that the deed which the ending finds behind a coincidence was really done, in
-the turn that it gives. The gauges' sums, the verdicts, and all that the page says and draws are only
-tested. Many of those tests compare it with a game that was worked out by hand.
+the turn that it gives. That a trial or a request to the analyst is accepted is only tested, and so
+are the verdicts and all that the page says and draws. Those tests compare it with a game that was
+worked out by hand, and with the rules after each move of two others.
+
+A move is checked as it's saved, and is refused if another tab has moved first. A save is checked as
+it's read, and one that can't be read leads to the first screen.
 
 ## What the brief left open
 
@@ -60,8 +98,9 @@ tested. Many of those tests compare it with a game that was worked out by hand.
   of the note states it. A note can keep a custom, but can't start or revive one.
 - There's one custom to a deed, and room for six, though the valve can always make a seventh.
 - A custom's parent is the custom that steered the keeper to its deed, or else the last one about
-  that deed.
-- All three lines have to be written, and each holds 90 characters.
+  that deed. Staging a deed for a trial is neither choosing it nor obeying its custom.
+- All three lines have to be written, and each holds 90 characters. The fields count most emoji as
+  two.
 - Nobody is dismissed. What can't be paid in money or goodwill is paid in water.
 
 ## The code
@@ -70,13 +109,16 @@ It's all in site/src.
 
 | | |
 |-|-|
-| The rules | `century` is the game. It's built on `plumbing`, `lore` and `customs`, `notes`, `orders`, `gauges`, `events` and `calendar`. `reckoning` judges it afterward |
+| The rules | `century` is the game. It's built on `plumbing`, `lore` and `customs`, `notes`, `orders`, `gauges`, `events` and `calendar`. `secrecy` proves that it hides the laws, and `reckoning` judges it afterward |
 | The words | `phrases`, `stories`, `journal` and `epilogue` |
 | The state | `session` and `draft` |
 | The page | `app`, views/ and picture/ |
 
 A save is a works number and a list of moves, which are replayed. So a change to the rules changes
-any game that's in progress.
+any game that's in progress, and the records in plumbing.tests and century.tests are there to say so.
+
+The claims have `spec` functions of their own, with the figures written out. They repeat the code on
+purpose, so that a slip in either is caught. Don't merge the two.
 
 The page uses Stet's look, icons, dialogs, tooltips, data table, tree view and zoomable frame. It
 leaves out extra/sortable, since the order of a note's lines has no effect and its rows are text
