@@ -66,9 +66,9 @@ The proofs are about the game's rules. None is about what the page draws or the 
 **Customs are costly to defy.** The price is 1 goodwill, 2 from 60% confidence, and 4 from 75%.
 - *Proved:* A turn does just the deeds that were ordered or staged for a trial. It moves the gauges
   by exactly its response, its signs, the upkeep, any trial's fee, and the price of each custom that
-  it defies, apart from one on trial. The price escapes only in what a full dial would have spilled,
-  or once the water has run out too. A drop costs the same price, and is refused to a keeper who
-  can't pay it.
+  it defies, apart from one on trial. The whole price is lost in goodwill or water, unless one of
+  those dials would have been full, or the water runs out. A drop costs the same price, and is
+  refused to a keeper who can't pay it.
 - *Only tested:* The figures for each deed and sign, the goodwill that a note earns, and the costs
   that the buttons show.
 
