@@ -1,4 +1,5 @@
 import ./events { Trouble }
+import ./stories
 
 fn lore_of(turns: [(Deed, List<Sign>)]) -> Lore {
   var lore = Lore()
@@ -21,6 +22,17 @@ test "one deed is blamed for a nuisance, and the next is thanked for its going" 
     Belief { deed: :bell, link: :brings, sign: :eels },
     Belief { deed: :clamp, link: :wards_off, sign: :eels },
   ]
+}
+
+// Nell, who is number 3, is taken on in 1910, and has the night watch in 1911.
+fn eels_go_at_a_handover() -> List<(Deed, List<Sign>)> {
+  [(:bell, []), (:bell, []), (:bell, []), (:bell, []), (:bell, [:eels]), (:clamp, [])]
+}
+
+test "a nuisance's going isn't witnessed by someone who was hired after it came" {
+  ward = lore_of(eels_go_at_a_handover()).customs[1]
+  expect ward.belief == Belief { deed: :clamp, link: :wards_off, sign: :eels }
+  expect stories.staff_name(ward.witness) == "Albie"
 }
 
 test "a blessing's going is put down to nothing" {
