@@ -18,8 +18,12 @@ spec fn is_coincidence(belief: Belief, turns: [Turn], at: Int) -> Bool {
 // Each of the staff serves three keepers, and retires with the one who has their own number.
 spec fn is_serving(member: Int, keeper: Int) -> Bool { member - 2 <= keeper <= member }
 
+// The witness was there for the deed, and for the sign, which for a ward showed a turn earlier.
 spec fn is_witnessed(custom: Custom, turns: [Turn]) -> Bool {
-  is_coincidence(custom.belief, turns, custom.born) and is_serving(custom.witness, custom.born / 5)
+  sign_turn = if custom.belief.link == :brings { Int(custom.born) } else { custom.born - 1 }
+  is_coincidence(custom.belief, turns, custom.born)
+    and is_serving(custom.witness, custom.born / 5)
+    and is_serving(custom.witness, sign_turn / 5)
 }
 
 // The custom's counts are those of every turn in its life, and a standing one has missed none.
