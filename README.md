@@ -33,8 +33,8 @@ The proofs are about the game's rules. None is about what the page draws or the 
   piped sign shows exactly when its deed was done its delay before, and a siphon's shows exactly at
   each multiple of its period.
 - *Only tested:* Which laws and troubles a number draws. All 9,999 works are compared with a record.
-  So are a hundred whole centuries and a saved game, so that a change which would alter games in
-  progress is noticed.
+  So are a hundred whole centuries of each edition and a saved game, so that a change which would
+  alter games in progress is noticed.
 
 **Until 2000, a keeper learns of the laws only by the signs and the analyst.**
 - *Proved:* Two games that differ only in their plumbing accept the same moves, and stay alike until
@@ -48,7 +48,8 @@ The proofs are about the game's rules. None is about what the page draws or the 
 
 **Staff adopt a custom only from a coincidence that they witnessed.**
 - *Proved:* Every custom dates from a turn in which its deed was done and its sign then came, or
-  went, and its witness was on the crew at the time. When a sign comes or a nuisance goes, they adopt
+  went. Its witness was on the crew for both the deed and the sign, though in a game that was begun
+  under the first edition, only for the deed. When a sign comes or a nuisance goes, they adopt
   exactly one custom, if one of the turn's deeds has none and there's room for it. No other move adds
   one. A custom keeps its belief, birth, witness and parent, and one that has ended never changes.
   It ends only by being disproved, dropped or forgotten, as the rules below say. Its parent is about
@@ -109,13 +110,14 @@ It's all in site/src.
 
 | | |
 |-|-|
-| The rules | `century` is the game. It's built on `plumbing`, `lore` and `customs`, `notes`, `orders`, `gauges`, `events` and `calendar`. `secrecy` proves that it hides the laws, and `reckoning` judges it afterward |
+| The rules | `century` is the game. It's built on `plumbing`, `lore` and `customs`, `notes`, `orders`, `gauges`, `events`, `calendar` and `editions`. `secrecy` proves that it hides the laws, and `reckoning` judges it afterward |
 | The words | `phrases`, `stories`, `journal` and `epilogue` |
 | The state | `session` and `draft` |
 | The page | `app`, views/ and picture/ |
 
-A save is a works number and a list of moves, which are replayed. So a change to the rules changes
-any game that's in progress, and the records in plumbing.tests and century.tests are there to say so.
+A save is a works number, an edition of the rules and a list of moves, which are replayed. A game is
+played out under the edition that it was begun in. So a change that alters how games come out needs
+a new edition, and the records in plumbing.tests and century.tests are there to say when.
 
 The claims have `spec` functions of their own, with the figures written out. They repeat the code on
 purpose, so that a slip in either is caught. Don't merge the two.

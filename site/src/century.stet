@@ -6,6 +6,7 @@ import json { Json }
 import random
 import ./calendar { keeper_at, keeper_count, turn_count, turns_per_keeper }
 import ./customs { Custom, price_of }
+import ./editions { Edition, latest_edition }
 import ./events { Deed, Sign, Trouble, Turn }
 import ./gauges { Gauges, is_settled, top_level }
 import ./lore { Lore, after_handover, has_watched, keeps_history }
@@ -75,13 +76,13 @@ pub type Dig {
 }
   claim obeys(@lore.turns, @plumbing)
 
-pub fn Century.new(works: Int) -> Century {
-  claim result.plumbing == Plumbing(works)
+pub fn Century.new(works: Int, edition: Edition = latest_edition) -> Century {
+  claim result.plumbing == Plumbing(works) and result.lore.edition == edition
 
   Century {
     plumbing: Plumbing(works),
     troubles: draw_troubles(works),
-    lore: Lore(),
+    lore: Lore(edition: edition),
     notes: [notes.founders_note()],
   }
 }
@@ -338,10 +339,10 @@ fn Century.hand_over(edit self, note: Note) -> Bool {
 }
 
 // The century that these moves make. A move that the rules refuse is skipped.
-pub fn replay(works: Int, moves: [Move]) -> Century {
-  claim result.plumbing == Plumbing(works)
+pub fn replay(works: Int, moves: [Move], edition: Edition = latest_edition) -> Century {
+  claim result.plumbing == Plumbing(works) and result.lore.edition == edition
 
-  var century = Century(works)
+  var century = Century(works, edition: edition)
   for move in moves { _ = century.play(move) }
   century
 }

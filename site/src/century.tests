@@ -104,7 +104,7 @@ test "whatever has been tried, there's a move that carries the century on" (
   expect game.phase() == :ended
 }
 
-// If either of the next two tests fails, a saved game no longer replays as it was played.
+// If any of the tests from here on fails, a saved game no longer replays as it was played.
 test "every works number keeps its troubles, and each keeper meets all four kinds" {
   var record = ""
   for number in 1..=9999 {
@@ -116,18 +116,24 @@ test "every works number keeps its troubles, and each keeper meets all four kind
   expect fingerprint(record) == "a20296523aa8689b"
 }
 
-test "a hundred recorded centuries replay as they were played" {
+table recorded_in(edition: Edition) -> Str {
+  :first  => "1ba2961bcfdb57ca"
+  :second => "332318e058e040e5"
+}
+
+test "a hundred recorded centuries of each edition replay as they were played" {
+  edition = Edition.all[each(0..Edition.all.size)]
   var record = "", fates = Set<Text>()
   for number in 99..=9999 by 100 {
-    moves = busy_century(number)
-    var game = Century(number)
+    moves = busy_century(number, edition: edition)
+    var game = Century(number, edition: edition)
     for move in moves {
       expect game.play(move)
       Gauges { water, money, goodwill, people } = game.gauges
       record.add("{water} {money} {goodwill} {people}\n")
     }
 
-    expect game == replay(number, moves)
+    expect game == replay(number, moves, edition: edition)
     for turn in game.lore.turns {
       for deed in turn.deeds { record.add("{deed.name} ") }
       for sign in turn.signs { record.add("{sign.name} ") }
@@ -142,5 +148,5 @@ test "a hundred recorded centuries replay as they were played" {
   }
 
   expect fates.size == 4
-  expect fingerprint(record) == "1ba2961bcfdb57ca"
+  expect fingerprint(record) == recorded_in(edition)
 }

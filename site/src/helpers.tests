@@ -9,6 +9,7 @@ import json
 import sha256
 import test_tabs { BrowserTab, css, open_tab, wait }
 import ./century { Century, Move }
+import ./editions { Edition, latest_edition }
 import ./events { Deed, Sign }
 import ./notes { Note }
 import ./orders { Orders }
@@ -52,8 +53,8 @@ pub fn whole_century() -> List<Move> {
 
 // A whole century on any works, whose keepers turn the valve, hold trials, drop and preserve
 // customs, and send for the analyst. The recorded games depend on every choice that's made here.
-pub fn busy_century(number: Int) -> List<Move> {
-  var game = Century(number), moves = List<Move>(), dice = number
+pub fn busy_century(number: Int, edition: Edition = latest_edition) -> List<Move> {
+  var game = Century(number, edition: edition), moves = List<Move>(), dice = number
   while game.phase() != :ended {
     dice = (dice * 75 + 74) % 65_537
     move = busy_move(game, dice)
@@ -83,10 +84,15 @@ fn busy_move(game: Century, dice: Int) -> Move {
 // Stands for a record that's too long to write out in a test.
 pub fn fingerprint(record: Str) -> Text { codec.hex(sha256.sha256(record)[..8]) }
 
+// What the browser holds for a game that has these moves.
+pub fn save_of(moves: List<Move>, number: WorksNumber = works) -> Text {
+  json.encode(Save { works: number, moves, edition: latest_edition })
+}
+
 // Opens the page on a saved game that has these moves.
 pub fn open_game(moves: List<Move>, number: WorksNumber = works) -> BrowserTab {
   tab = open_tab("/")
-  tab.store(:local, "century", json.encode(Save { works: number, moves }))
+  tab.store(:local, "century", save_of(moves, number: number))
   tab.reload()
   if tab.is_visible("Take the keys") { tab.click("Take the keys") }
   tab

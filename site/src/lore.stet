@@ -1,6 +1,7 @@
 // What the staff have seen, and the handbook of customs that they've made of it.
 import ./calendar { is_on_crew, keeper_at, on_watch, turn_count }
 import ./customs { Belief, Custom, mark, percent_sure }
+import ./editions { Edition, latest_edition }
 import ./events { Deed, Sign, Turn }
 
 // The staff take up no more customs than this at once, unless the new one is about the valve.
@@ -19,11 +20,11 @@ spec fn is_coincidence(belief: Belief, turns: [Turn], at: Int) -> Bool {
 spec fn is_serving(member: Int, keeper: Int) -> Bool { member - 2 <= keeper <= member }
 
 // The witness was there for the deed, and for the sign, which for a ward showed a turn earlier.
-spec fn is_witnessed(custom: Custom, turns: [Turn]) -> Bool {
+spec fn is_witnessed(custom: Custom, turns: [Turn], edition: Edition) -> Bool {
   sign_turn = if custom.belief.link == :brings { Int(custom.born) } else { custom.born - 1 }
   is_coincidence(custom.belief, turns, custom.born)
     and is_serving(custom.witness, custom.born / 5)
-    and is_serving(custom.witness, sign_turn / 5)
+    and (is_serving(custom.witness, sign_turn / 5) or edition == :first)
 }
 
 // The custom's counts are those of every turn in its life, and a standing one has missed none.
@@ -56,7 +57,8 @@ spec fn is_continued(was: Custom, now: Custom) -> Bool {
 }
 
 pub spec fn keeps_history(before: Lore, after: Lore) -> Bool {
-  after.turns.size >= before.turns.size
+  after.edition == before.edition
+    and after.turns.size >= before.turns.size
     and after.turns[..before.turns.size] == before.turns
     and after.customs.size >= before.customs.size
     and every id, custom in before.customs { is_continued(custom, after.customs[id]) }
@@ -108,8 +110,12 @@ spec fn takes_room(custom: Custom) -> Bool {
   custom.fate == :standing and custom.belief.deed != :valve
 }
 
-pub type Lore { pub readonly turns: List<Turn> = [], pub readonly customs: List<Custom> = [] }
-  claim every custom in @customs { is_witnessed(custom, @turns) }
+pub type Lore {
+  pub readonly edition: Edition,
+  pub readonly turns: List<Turn> = [],
+  pub readonly customs: List<Custom> = [],
+}
+  claim every custom in @customs { is_witnessed(custom, @turns, @edition) }
   claim every custom in @customs { is_counted(custom, @turns) }
   // A custom is given up exactly when its confidence has fallen below 30%.
   claim every custom in @customs {
@@ -135,7 +141,7 @@ pub type Lore { pub readonly turns: List<Turn> = [], pub readonly customs: List<
   claim @customs.count(takes_room) <= 6
   claim every method { keeps_history(old self, self) }
 
-pub fn Lore.new() -> Lore { Lore {} }
+pub fn Lore.new(edition: Edition = latest_edition) -> Lore { Lore { edition } }
 
 pub fn Lore.handbook(self) -> List<Custom> {
   claim result == @customs.filter(custom => custom.fate == :standing)
@@ -169,7 +175,7 @@ pub fn Lore.witness(edit self, turn: Turn) {
       belief,
       born: @turns.size,
       until: @turns.size + 1,
-      witness: on_watch(@turns.size),
+      witness: witness_of(belief, @turns.size, @edition),
       parent: parent_of(belief, turn, @customs),
     })
   }
@@ -190,6 +196,14 @@ fn noticed(turn: Turn, past: [Turn], customs: [Custom]) -> Belief? {
   previous = try past.last()
   sign = try previous.signs.first_where(sign => not sign.is_welcome)
   Belief { deed, link: :wards_off, sign }
+}
+
+// The night watch is the witness. If they were hired after the sign that has now gone, it's the
+// other junior, who saw it come.
+fn witness_of(belief: Belief, turn: Int, edition: Edition) -> Int {
+  watch = on_watch(turn)
+  missed_the_sign = belief.link == :wards_off and not is_on_crew(watch, keeper_at(turn - 1))
+  if missed_the_sign and edition != :first { watch - 1 } else { watch }
 }
 
 fn has_room_for(deed: Deed, customs: [Custom]) -> Bool {

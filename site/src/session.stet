@@ -5,6 +5,7 @@ import ./calendar { first_turn_of }
 import ./century { Move }
 import ./customs { Custom, Link }
 import ./draft
+import ./editions { Edition, latest_edition }
 import ./events { Deed, Sign }
 import ./orders { Orders }
 
@@ -12,14 +13,14 @@ pub const most_works = 9999
 
 pub type WorksNumber = Int where 1 <= it <= most_works, "Choose a number from 1 to 9999."
 
-// There's no works until a game has begun.
-pub data Save { works: WorksNumber? = none, moves: List<Move> = [] }
+// There's no works until a game has begun. The first edition's saves didn't name it.
+pub data Save { works: WorksNumber? = none, moves: List<Move> = [], edition: Edition = :first }
 pub Save is Json
 
 live saved = storage.slot("century", Save {}, on.outside_change: clear_orders())
 
 pub live works = @saved.value.works
-pub live game = century.replay(@works else 1, @saved.value.moves)
+pub live game = century.replay(@works else 1, @saved.value.moves, edition: @saved.value.edition)
 
 // These are only intentions, until the keeper meets the year's trouble.
 pub var turns_valve = false
@@ -44,7 +45,7 @@ fn clear_orders() {
 }
 
 pub fn begin(number: WorksNumber) {
-  @saved.set(Save { works: number })
+  @saved.set(Save { works: number, edition: latest_edition })
   @key_holder = none
   clear_orders()
   draft.clear()

@@ -1,5 +1,5 @@
 import test_tabs { css, open_tab }
-import ./helpers { busy_century, choose, first_term, open_game, readings, saved_moves }
+import ./helpers { busy_century, choose, first_term, open_game, readings, save_of, saved_moves }
 
 with test_tabs
 
@@ -29,12 +29,29 @@ test "a game that was saved by the first version goes on where it left off" {
   expect tab.has_text(css(".report"), "Failed its trial: “Never clamp the leak.”")
 }
 
+test "a century that was begun under the first edition is played out under it" {
+  set_time_limit(120s)
+  moves = busy_century(90, edition: :first)
+  expect century.replay(90, moves, edition: :second).notes.size < 11
+
+  tab = open_tab("/")
+  tab.store(:local, "century", `{"works":90,"moves":` + json.encode(moves[..moves.size - 1]) + "}")
+  tab.reload()
+  for line in 1..=3 { tab.type("Line {line}", "Last words {line}") }
+  tab.click("Leave the note")
+  tab.reload()
+  expect tab.count(css(".letter")) == 11
+
+  tab.click("Keep these again, knowing what you know")
+  expect tab.stored(:local, "century") == `{"works":90,"moves":[],"edition":"second"}`
+}
+
 test "the number that's typed is the one that's played" {
   number = each(1, 101, 4096, 9999)
   tab = open_tab("/")
   tab.type("Works no.", "{number}")
   tab.click("Begin the century")
-  expect tab.stored(:local, "century") == json.encode(Save { works: number })
+  expect tab.stored(:local, "century") == save_of([], number: number)
 }
 
 // The records in plumbing.tests are checked on native code, but a player runs JavaScript.
@@ -52,19 +69,14 @@ test "the browser gives a works its recorded laws, and keeps its number for a se
       "A full tower, Running the great engine, 5 years later",
     ]
   tab.click("Keep these again, knowing what you know")
-  expect tab.stored(:local, "century") == json.encode(Save { works: 9999 })
+  expect tab.stored(:local, "century") == save_of([], number: 9999)
 }
 
 test "a tab that missed another's move catches up, and doesn't answer a trouble it never showed" {
   // The next two troubles are both droughts, so the rules alone would accept this order.
   tab = open_game(first_term()[..2])
   tab.click("Turn the valve as well")
-  tab.store(
-    :local,
-    "century",
-    json.encode(Save { works: helpers.works, moves: first_term()[..3] }),
-    is_heard: false,
-  )
+  tab.store(:local, "century", save_of(first_term()[..3]), is_heard: false)
   choose(tab, :well)
   expect saved_moves(tab) == first_term()[..3] and tab.texts(css(".year")) == ["1906"]
   expect not tab.is_checked("Turn the valve as well")
@@ -74,7 +86,7 @@ test "a note that another tab has left isn't replaced, or followed by a second" 
   tab = open_game(first_term())
   for line in 1..=3 { tab.type("Line {line}", "Too late") }
   moves = first_term() + [helpers.hand_over(["a", "b", "c"])]
-  tab.store(:local, "century", json.encode(Save { works: helpers.works, moves }), is_heard: false)
+  tab.store(:local, "century", save_of(moves), is_heard: false)
   tab.click("Leave the note")
   expect saved_moves(tab) == moves and tab.texts(css("dialog .letter li")) == ["a", "b", "c"]
 }
