@@ -41,3 +41,9 @@ test "a rule that was struck out before the handover isn't handed down by a left
   dig = dig_after(first_term() + [Move.drop(:ration), leftover])
   expect heirs(dig, dig.lore.customs[3]).is_empty()
 }
+
+test "a rule that its heir struck out on arriving was still handed down" {
+  note = hand_over(["Always ration the town.", "b", "c"])
+  dig = dig_after(first_term() + [note, Move.drop(:ration)])
+  expect heirs(dig, dig.lore.customs[3]) == [1]
+}
