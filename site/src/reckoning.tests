@@ -1,7 +1,8 @@
-import ./century { Move, dig_after }
+import ./century { Century, Move, dig_after }
 import ./customs { Link }
 import ./events { Sign }
-import ./helpers { first_term, hand_over, whole_century, works }
+import ./phrases
+import ./helpers { busy_century, first_term, hand_over, whole_century, works }
 
 fn verdict_on(deed: Deed, link: Link, sign: Sign) -> Verdict {
   verdict(Belief { deed, link, sign }, Plumbing(works))
@@ -46,4 +47,23 @@ test "a rule that its heir struck out on arriving was still handed down" {
   note = hand_over(["Always ration the town.", "b", "c"])
   dig = dig_after(first_term() + [note, Move.drop(:ration)])
   expect heirs(dig, dig.lore.customs[3]) == [1]
+}
+
+test "a custom's heirs are the keepers who arrived to find it in both the handbook and their note" {
+  for number in 1..=200 {
+    var game = Century(number), arrivals = List<(Size, Int)>()
+    for move in busy_century(number) {
+      expect game.play(move)
+      :hand_over(note) = move else continue
+      for custom in game.lore.handbook() {
+        if note.lines.has(phrases.rule(custom.belief)) { arrivals.push((custom.id, game.keeper())) }
+      }
+    }
+
+    dig = game.dig_up() else panic("a busy century is played to its end")
+    for custom in dig.lore.customs {
+      expect heirs(dig, custom)
+        == arrivals.filter(((id, _)) => id == custom.id).map(((_, keeper)) => keeper)
+    }
+  }
 }
