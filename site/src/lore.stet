@@ -110,10 +110,14 @@ spec fn takes_room(custom: Custom) -> Bool {
   custom.fate == :standing and custom.belief.deed != :valve
 }
 
+// A custom that was still standing when a note stated it, and the keeper who found that note.
+pub data Bequest { custom: Size, heir: Int }
+
 pub type Lore {
   pub readonly edition: Edition,
   pub readonly turns: List<Turn> = [],
   pub readonly customs: List<Custom> = [],
+  pub readonly bequests: List<Bequest> = [],
 }
   claim every custom in @customs { is_witnessed(custom, @turns, @edition) }
   claim every custom in @customs { is_counted(custom, @turns) }
@@ -259,6 +263,8 @@ pub fn Lore.change_keeper(edit self, written: [Deed], next_keeper: Int) {
     if written.has(custom.belief.deed) { @customs[id] == custom }
   }
 
+  preserved = @handbook().filter(custom => written.has(custom.belief.deed))
+  @bequests += preserved.map(custom => Bequest { custom: custom.id, heir: next_keeper })
   @customs = @customs.map(custom => {
     is_lost = custom.is_standing() and not would_last(custom, written, next_keeper)
     if is_lost { Custom { ..custom, fate: :forgotten } } else { custom }

@@ -1,9 +1,7 @@
 // The ending's comparison of what the staff believed with what the pipes really did.
-import ./calendar { first_turn_of }
 import ./century { Dig }
 import ./customs { Belief, Custom }
 import ./events { Deed }
-import ./notes
 import ./plumbing { Plumbing }
 
 pub table Verdict | label: Str {
@@ -61,16 +59,7 @@ pub fn lineage(customs: [Custom], id: Size) -> List<Size> {
 
 // The keepers who found this custom's rule in their note, while it stood.
 pub fn heirs(dig: Dig, custom: Custom) -> List<Int> {
-  var keepers = List<Int>()
-  for keeper, note in dig.notes {
-    arrival = first_turn_of(keeper)
-    was_alive = custom.born < arrival and (arrival < custom.until or custom.is_standing())
-    if was_alive and note.lines.any(line => notes.states(line, custom.belief)) {
-      keepers.push(keeper)
-    }
-  }
-
-  keepers
+  dig.lore.bequests.filter(bequest => bequest.custom == custom.id).map(bequest => bequest.heir)
 }
 
 // The custom that the ending opens on: the one with the longest ancestry, and then the surest.
