@@ -115,3 +115,31 @@ test "a custom that hardens in another tab isn't dropped at a price that the kee
   expect saved_moves(first) == first_term()[..4]
   expect first.texts(css("#custom-pumps .drop")) == ["Drop (−2)"]
 }
+
+test "agreeing to abandon one century doesn't erase the next, which another tab has begun" {
+  first = open_game(first_term()[..2])
+  second = open_tab("/")
+  first.click("Start over")
+  second.click("Start over")
+  second.click("Abandon it")
+  second.type("Works no.", "2")
+  second.click("Begin the century")
+  second.click("Take the keys")
+  choose(second, :ice)
+  first.click("Abandon it")
+  expect second.stored(:local, "century") == save_of([helpers.meet(:ice)])
+}
+
+test "a first screen that slept through a term doesn't begin a century over it" {
+  tab = open_tab("/")
+  tab.store(:local, "century", save_of(first_term()), is_heard: false)
+  tab.click("Begin the century")
+  expect saved_moves(tab) == first_term() and tab.texts(css(".year")) == ["1910"]
+}
+
+test "a rule isn't written over a line that another tab has just typed" {
+  tab = open_game(first_term())
+  tab.store(:local, "draft", `{"lines":["Mind the eels","",""]}`, is_heard: false)
+  tab.click("Never drive the pumps.")
+  expect tab.value("Line 1") == "Mind the eels"
+}
