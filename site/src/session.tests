@@ -1,5 +1,7 @@
 import test_tabs { css, open_tab }
-import ./helpers { busy_century, choose, first_term, open_game, readings, save_of, saved_moves }
+import ./helpers {
+  whole_century, busy_century, choose, first_term, open_game, readings, save_of, saved_moves,
+}
 
 with test_tabs
 
@@ -142,4 +144,34 @@ test "a rule isn't written over a line that another tab has just typed" {
   tab.store(:local, "draft", `{"lines":["Mind the eels","",""]}`, is_heard: false)
   tab.click("Never drive the pumps.")
   expect tab.value("Line 1") == "Mind the eels"
+}
+
+// Each control that writes to storage, with how many moves of a century lead to its screen.
+const writers: List<(Int?, List<Text>)> = [
+  (none, ["Begin the century"]),
+  (3, [css("#response-well")]),
+  (3, ["Ask the analyst about brown water"]),
+  (3, [css("#custom-pumps .drop"), "Strike it out"]),
+  (3, ["Start over", "Abandon it"]),
+  (3, [css("#custom-lunch .preserve")]),
+  (3, [css("#custom-pumps .preserve")]),
+  (3, ["Rub out line 1"]),
+  (5, ["Always clamp the leak."]),
+  (5, ["Never drive the pumps."]),
+  (60, ["Keep another works"]),
+  (60, ["Keep these again, knowing what you know"]),
+]
+
+test "no control in a frozen tab overwrites what was played and written meanwhile" {
+  set_time_limit(120s)
+  (moves, clicks) = writers[each(0..writers.size)]
+  tab = if moves is some(count) { open_game(whole_century()[..count]) } else { open_tab("/") }
+  tab.store(:local, "draft", `{"lines":["Never drive the pumps.","",""]}`)
+
+  newer_game = save_of(busy_century(7)[..9], number: 7)
+  newer_draft = `{"lines":["One","Two","Three"]}`
+  tab.store(:local, "century", newer_game, is_heard: false)
+  tab.store(:local, "draft", newer_draft, is_heard: false)
+  for target in clicks { tab.click(target) }
+  expect tab.stored(:local, "century") == newer_game and tab.stored(:local, "draft") == newer_draft
 }
