@@ -86,8 +86,10 @@ the turn that it gives. That a trial or a request to the analyst is accepted is 
 are the verdicts and all that the page says and draws. Those tests compare it with a game that was
 worked out by hand, and with the rules after each move of two others.
 
-A move is checked as it's saved, and is refused if another tab has moved first. A save is checked as
-it's read, and one that can't be read leads to the first screen.
+A move is checked as it's saved. If another tab has moved first, the move is refused and this tab
+catches up. So is beginning or abandoning a century, and changing a line or leaving a note that
+another tab has rewritten. A save is checked as it's read, and one that can't be read leads to the
+first screen.
 
 ## What the brief left open
 

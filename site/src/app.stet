@@ -15,7 +15,7 @@ view Page() {
           dig={dig}
           works={works}
           on.again={session.begin(works)}
-          on.leave={session.abandon()}
+          on.leave={session.abandon(session.save)}
         />
       }
       some(_) => <Office/>

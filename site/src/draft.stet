@@ -16,7 +16,13 @@ pub live blank_count = @lines.count(line => line.is_blank())
 // The note that would be left is what's in the fields, to the letter.
 tested claim if @note is some(note) { note.lines == @lines }
 
-pub fn write(position: Int, text: Str) { @saved.change(draft => draft.lines[position] = text) }
+// If another tab has changed this line, it's kept, and this tab catches up.
+pub fn write(position: Int, text: Str) {
+  seen = copy @lines[position]
+  @saved.change(draft => {
+    if draft.lines[position] == seen { draft.lines[position] = text }
+  })
+}
 
 // Puts the text on the first blank line, if there is one.
 pub fn add(text: Str) {
@@ -37,5 +43,7 @@ pub fn rub_out_rule(belief: Belief) {
     if notes.states(@lines[position], belief) { write(position, "") }
   }
 }
+
+pub fn catch_up() { @saved.read_again() }
 
 pub fn clear() { @saved.set(Draft {}) }

@@ -19,8 +19,9 @@ pub Save is Json
 
 live saved = storage.slot("century", Save {}, on.outside_change: clear_orders())
 
-pub live works = @saved.value.works
-pub live game = century.replay(@works else 1, @saved.value.moves, edition: @saved.value.edition)
+pub live save = @saved.value
+pub live works = @save.works
+pub live game = century.replay(@works else 1, @save.moves, edition: @save.edition)
 
 // These are only intentions, until the keeper meets the year's trouble.
 pub var turns_valve = false
@@ -44,26 +45,29 @@ fn clear_orders() {
   @trial = none
 }
 
+// Saves `next`, unless another tab has changed the game since it was `seen`. This tab then catches
+// up.
+fn replace_save(seen: Save, next: Save) -> Bool {
+  @saved.change(newest => {
+    if newest != seen { return false }
+    newest = copy next
+    true
+  })
+}
+
 pub fn begin(number: WorksNumber) {
-  @saved.set(Save { works: number, edition: latest_edition })
+  if not replace_save(copy @save, Save { works: number, edition: latest_edition }) { return }
   @key_holder = none
   clear_orders()
   draft.clear()
 }
 
-pub fn abandon() { @saved.set(Save {}) }
+pub fn abandon(seen: Save) { _ = replace_save(seen, Save {}) }
 
 // Saves a move, unless the rules refuse it or another tab has moved first.
 fn play(move: Move) -> Bool {
   var tried = copy @game
-  if not tried.play(move) { return false }
-
-  seen = copy @saved.value
-  @saved.change(save => {
-    if save != seen { return false }
-    save.moves.push(move)
-    true
-  })
+  tried.play(move) and replace_save(copy @save, Save { ..@save, moves: @save.moves + [move] })
 }
 
 pub fn toggle_valve() {
@@ -88,8 +92,11 @@ pub action meet(response: Deed) {
 
 pub fn analyze(sign: Sign) { _ = play(:analyze(sign)) }
 
+// The note isn't left if another tab has rewritten it since it was shown.
 pub fn hand_over() {
-  note = draft.note else return
+  note = copy draft.note else return
+  draft.catch_up()
+  if draft.note != note { return @saved.read_again() }
   if play(:hand_over(note)) { draft.clear() }
 }
 

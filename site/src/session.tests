@@ -146,6 +146,52 @@ test "a rule isn't written over a line that another tab has just typed" {
   expect tab.value("Line 1") == "Mind the eels"
 }
 
+test "a note isn't left by a tab that missed its rewriting" {
+  tab = open_game(first_term())
+  for line in 1..=3 { tab.type("Line {line}", "First thoughts") }
+  tab.store(:local, "draft", `{"lines":["a","b","c"]}`, is_heard: false)
+  tab.click("Leave the note")
+  expect saved_moves(tab) == first_term() and tab.value("Line 1") == "a"
+  tab.click("Leave the note")
+  expect saved_moves(tab) == first_term() + [helpers.hand_over(["a", "b", "c"])]
+}
+
+test "a tab that missed the whole handover catches up with the successor" {
+  tab = open_game(first_term())
+  for line in 1..=3 { tab.type("Line {line}", "Words {line}") }
+  moves = first_term() + [helpers.hand_over(["Words 1", "Words 2", "Words 3"])]
+  tab.store(:local, "century", save_of(moves), is_heard: false)
+  tab.store(:local, "draft", `{"lines":["","",""]}`, is_heard: false)
+  tab.click("Leave the note")
+  expect saved_moves(tab) == moves and tab.is_visible("You are Agnes Thorne")
+}
+
+test "a note reaches the successor when the browser has no room to save it" {
+  tab = open_game(first_term())
+  tab.type("Line 1", "a")
+  tab.set_storage_full(true)
+  tab.type("Line 2", "b")
+  tab.type("Line 3", "c")
+  tab.click("Leave the note")
+  expect tab.texts(css("dialog .letter li")) == ["a", "b", "c"]
+}
+
+test "a century can be begun, noted and abandoned over a save that can't be read or written" {
+  tab = open_tab("/")
+  tab.store(:local, "century", "nonsense")
+  tab.store(:local, "draft", "nonsense")
+  tab.reload()
+  tab.set_storage_full(each(false, true))
+  tab.click("Begin the century")
+  tab.click("Take the keys")
+  tab.type("Line 1", "Mind the eels")
+  tab.click("Rub out line 1")
+  expect tab.value("Line 1") == ""
+  tab.click("Start over")
+  tab.click("Abandon it")
+  expect tab.is_visible("Begin the century")
+}
+
 // Each control that writes to storage, with how many moves of a century lead to its screen.
 const writers: List<(Int?, List<Text>)> = [
   (none, ["Begin the century"]),

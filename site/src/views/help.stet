@@ -25,13 +25,14 @@ pub view Help() {
 }
 
 fn ask_to_start_over() {
+  seen = copy session.save
   is_sure = await dialog.confirm(
     "Abandon this century?",
     detail: "Its notes and customs will be lost, and you won’t learn what the valve did.",
     accept: "Abandon it",
     is_destructive: true,
   )
-  if is_sure { session.abandon() }
+  if is_sure { session.abandon(seen) }
 }
 
 view Rules() {
