@@ -221,3 +221,18 @@ test "no control in a frozen tab overwrites what was played and written meanwhil
   for target in clicks { tab.click(target) }
   expect tab.stored(:local, "century") == newer_game and tab.stored(:local, "draft") == newer_draft
 }
+
+test "an ending that wakes to a century with fewer customs doesn't look for the one it had chosen" {
+  set_time_limit(120s)
+  tab = open_game(busy_century(4), number: 4)
+  tab.click(css("#life-28 text"))
+  tab.store(:local, "century", save_of(whole_century()), is_heard: false)
+  tab.click("Keep another works")
+  expect tab.texts(css(".story h2")) == ["18. Never clamp the leak."]
+}
+
+test "the first keeper of a century that another tab has begun is shown the founder's note" {
+  tab = open_game([])
+  tab.store(:local, "century", save_of([], number: 7))
+  expect tab.is_visible("You are Ezra Tull")
+}
