@@ -236,3 +236,36 @@ test "the first keeper of a century that another tab has begun is shown the foun
   tab.store(:local, "century", save_of([], number: 7))
   expect tab.is_visible("You are Ezra Tull")
 }
+
+// A busy century's moves, as far as the year and the keeper that another game has reached.
+fn busy_until(number: Int, other: century.Century) -> List<Move> {
+  var busy = century.Century(number), moves = List<Move>()
+  for move in busy_century(number) {
+    if (busy.turn(), busy.keeper()) == (other.turn(), other.keeper()) { break }
+    expect busy.play(move)
+    moves.push(move)
+  }
+
+  moves
+}
+
+test "a tab that's handed another century shows what it would after a reload" {
+  set_time_limit(120s)
+
+  // These are an arrival, the middle of a term, a handover, a later arrival and the ending.
+  moves = whole_century()[..each(0, 3, 5, 6, 60)]
+  tab = open_game(moves)
+  if tab.is_visible("Turn the valve as well") { tab.click("Turn the valve as well") }
+  if moves.size == 60 { tab.click(css("#life-4 text")) }
+
+  tab.store(
+    :local,
+    "century",
+    save_of(busy_until(4, century.replay(helpers.works, moves)), number: 4),
+  )
+  test_tabs.wait(1s)
+  handed = tab.screen()
+  tab.reload()
+  test_tabs.wait(1s)
+  expect handed == tab.screen()
+}
