@@ -12,6 +12,7 @@ view Page() {
       none => <Title/>
       some(works) if session.game.dig_up() is some(dig) => {
         <Ending
+          key={session.save}
           dig={dig}
           works={works}
           on.again={session.begin(works)}

@@ -17,7 +17,7 @@ pub type WorksNumber = Int where 1 <= it <= most_works, "Choose a number from 1 
 pub data Save { works: WorksNumber? = none, moves: List<Move> = [], edition: Edition = :first }
 pub Save is Json
 
-live saved = storage.slot("century", Save {}, on.outside_change: clear_orders())
+live saved = storage.slot("century", Save {}, on.outside_change: start_afresh())
 
 pub live save = @saved.value
 pub live works = @save.works
@@ -45,6 +45,12 @@ fn clear_orders() {
   @trial = none
 }
 
+// What this tab remembers may belong to a century that's gone.
+fn start_afresh() {
+  @key_holder = none
+  clear_orders()
+}
+
 // Saves `next`, unless another tab has changed the game since it was `seen`. This tab then catches
 // up.
 fn replace_save(seen: Save, next: Save) -> Bool {
@@ -57,8 +63,7 @@ fn replace_save(seen: Save, next: Save) -> Bool {
 
 pub fn begin(number: WorksNumber) {
   if not replace_save(copy @save, Save { works: number, edition: latest_edition }) { return }
-  @key_holder = none
-  clear_orders()
+  start_afresh()
   draft.clear()
 }
 
