@@ -11,6 +11,14 @@ test "the first screen notices if the valve is touched" {
   expect tab.is_visible("And you’ve touched it already.")
 }
 
+test "the first screen's valve can be touched with the keyboard" {
+  tab = open_tab("/")
+  tab.press("tab")
+  expect not tab.is_focused("Begin the century")
+  tab.press(each("space", "enter"))
+  expect tab.is_visible("And you’ve touched it already.")
+}
+
 test "a century can't begin without a works number" {
   tab = open_tab("/")
   for mistake in ["", "0", "10000", "two"] {
