@@ -169,3 +169,23 @@ test "a trouble that comes twice to one keeper is told differently the second ti
   choose(tab, :pumps)
   expect tab.has_text(css(".telling"), "Dry again.")
 }
+
+// The markup check can't see these, since their shapes say that they're only presentation.
+test "whatever a click on a picture does, the keys can do too" {
+  set_time_limit(120s)
+  (moves, shape, control, keys): (Int?, Text, Text, List<Text>) = each(
+    (none, ".valve", "[role=switch]", ["space"]),
+    (some(3), ".valve", "[role=switch]", ["space"]),
+    (some(60), "#life-2 text", "[role=tree]", ["home", "down", "enter"]),
+  )
+  tab = if moves is some(count) { open_game(whole_century()[..count]) } else { open_tab("/") }
+  effects = css(".pitch strong, .wheel.turning, .valve-switch.on, .story h2")
+  untouched = tab.texts(effects)
+  tab.click(css(shape))
+  clicked = tab.texts(effects)
+  expect clicked != untouched
+
+  tab.reload()
+  for key in keys { tab.press_in(css(control), key) }
+  expect tab.texts(effects) == clicked
+}
