@@ -7,12 +7,23 @@ pub view Title() {
   var is_turning = false
   var works: WorksNumber? = 1 + Random.below(most_works)
 
+  fn grip() { @is_turning = not @is_turning }
+
   <main class="title">
     <hgroup>
       <p class="dates">"Borough Waterworks · 1900–2000"</p>
       <h1>"Do Not Touch the " <em>"Valve"</em></h1>
     </hgroup>
-    <Scene game={Century(2)} is_turning={@is_turning} on.grip={@is_turning = not @is_turning}/>
+    <div
+      role="switch"
+      tabindex="0"
+      aria-label="Turn the valve"
+      aria-checked={@is_turning}
+      on.keydown.space.prevent={grip()}
+      on.keydown.enter={grip()}
+    >
+      <Scene game={Century(2)} is_turning={@is_turning} on.grip={grip()}/>
+    </div>
     <div class="pitch">
       <p>
         "You are ten keepers, one after another, and each may leave the next only three lines. "
