@@ -53,7 +53,7 @@ The proofs are about the game's rules. None is about what the page draws or the 
   exactly one custom, if one of the turn's deeds has none and there's room for it. No other move adds
   one. A custom keeps its belief, birth, witness and parent, and one that has ended never changes.
   It ends only by being disproved, dropped or forgotten, as the rules below say. Its parent is about
-  the same deed, or is a taboo that the keeper obeyed in choosing that deed.
+  the same deed, or is a standing taboo that the keeper obeyed in choosing that deed.
 - *Only tested:* That the valve is suspected first, which of several signs, witnesses or parents is
   picked, and whether a line of a note states a custom.
 
@@ -69,9 +69,9 @@ The proofs are about the game's rules. None is about what the page draws or the 
   by exactly its response, its signs, the upkeep, any trial's fee, and the price of each custom that
   it defies, apart from one on trial. The whole price is lost in goodwill or water, unless one of
   those dials would have been full, or the water runs out. A drop costs the same price, and is
-  refused to a keeper who can't pay it.
-- *Only tested:* The figures for each deed and sign, the goodwill that a note earns, and the costs
-  that the buttons show.
+  refused to a keeper who can't pay it, or if there's no such custom. A note earns 2 goodwill for each
+  standing custom that it's found to state, and moves no other gauge.
+- *Only tested:* The figures for each deed and sign, and the costs that the buttons show.
 
 **Each successor receives exactly the three lines that you left.**
 - *Proved:* Any three lines that are written and fit make a note, to the letter. It's what the next
@@ -80,11 +80,12 @@ The proofs are about the game's rules. None is about what the page draws or the 
   back to the screen. That's tried with odd spaces, capitals, quotes and accents, and with two tabs.
   A `tested claim` compares the draft with its note after every event of every page test.
 
-It's also proved that any of a trouble's three responses is accepted when there's no trial, however
-poor the keeper, and that the deed which the ending finds behind a coincidence was really done, in
-the turn that it gives. That a trial or a request to the analyst is accepted is only tested, and so
-are the verdicts and all that the page says and draws. Those tests compare it with a game that was
-worked out by hand, and with the rules after each move of two others.
+It's also proved that any of a trouble's three responses is accepted, however poor the keeper, with
+or without a trial of any standing custom, and is judged as a response to that trouble. So is that
+the analyst takes any fresh sign if she's had none in that term, and that the deed which the ending
+finds behind a coincidence was really done, in the turn that it gives. The verdicts are only tested,
+as are who handed a custom down and all that the page says and draws. Those tests compare it with a
+game that was worked out by hand, and with the rules after each move of two others.
 
 A move is checked as it's saved. If another tab has moved first, the move is refused and this tab
 catches up. So is beginning or abandoning a century, and changing a line or leaving a note that

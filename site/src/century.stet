@@ -154,6 +154,10 @@ spec fn is_charged(
   )
 }
 
+spec fn is_customary(deed: Deed?, customs: [Custom]) -> Bool {
+  any custom in customs { custom.fate == :standing and custom.belief.deed == deed }
+}
+
 // Makes a move if the rules allow it now, and returns whether they did.
 pub fn Century.play(edit self, move: Move) -> Bool {
   claim identical(@plumbing, old @plumbing)
@@ -161,13 +165,19 @@ pub fn Century.play(edit self, move: Move) -> Bool {
   claim @lore.turns.size >= old @lore.turns.size
   claim @lore.turns[..old @lore.turns.size] == old @lore.turns
 
-  // No keeper is ever stuck, and what's recorded is what they ordered.
-  claim if move is :meet(given) and given.trial is none {
-    result == (old @phase() is :trouble(trouble) and given.response.trouble == trouble)
+  // No keeper is ever stuck, any standing custom can be tried, and what's recorded is what they
+  // ordered.
+  claim if move is :meet(given) {
+    result
+      == (old @phase() is :trouble(trouble)
+        and given.response.trouble == trouble
+        and (given.trial is none or is_customary(given.trial, old @lore.customs)))
   }
 
   claim if result and move is :meet(given) {
-    @turn() == old @turn() + 1 and @lore.turns[old @turn()].deeds.has(given.response)
+    @turn() == old @turn() + 1
+      and @lore.turns[old @turn()].deeds.has(given.response)
+      and @lore.turns[old @turn()].trouble == @troubles[old @turn()]
   }
 
   claim if move is :hand_over(note) {
@@ -226,7 +236,24 @@ pub fn Century.play(edit self, move: Move) -> Bool {
       }
   }
 
+  claim if result and move is :drop(deed) { is_customary(deed, old @lore.customs) }
   claim if move is :analyze(_) { @gauges == old @gauges }
+
+  // A note earns 2 goodwill for each standing custom that it states, and moves no other gauge.
+  claim if result and move is :hand_over(note) {
+    stated = (old @lore.handbook()).count(
+      custom => note.lines.any(line => notes.states(line, custom.belief))
+    )
+    @gauges == Gauges { ..old @gauges, goodwill: min(20, old @gauges.goodwill + 2 * stated) }
+  }
+
+  // The analyst takes any sign of the keeper's own latest turn, if she's had none from them yet.
+  claim if move is :analyze(sign) {
+    result
+      == (old @turn() > 5 * old @keeper()
+        and @lore.turns[old @turn() - 1].signs.has(sign)
+        and every sample in old @samples { sample.turn / 5 != old @keeper() })
+  }
 
   // The analyst gets a sample only when she's asked, and it's the sign that she was asked about.
   claim if result and move is :analyze(sign) {
@@ -321,6 +348,11 @@ pub fn Century.preserved_by(self, lines: [Text]) -> List<Deed> {
     if custom.fate == :standing {
       result.has(custom.belief.deed) == lines.any(line => notes.states(line, custom.belief))
     }
+  }
+
+  // A deed stands for its custom, since it has only one.
+  prove every one in @lore.handbook() {
+    every other in @lore.handbook() { one.belief.deed != other.belief.deed or one == other }
   }
 
   @lore.handbook()

@@ -134,6 +134,12 @@ pub type Lore {
       could_descend(custom.belief.deed, @customs[parent].belief, @turns[custom.born])
     }
   }
+  // A custom that had already ended can't have been obeyed.
+  claim every custom in @customs {
+    if custom.parent is some(parent) and @customs[parent].belief.deed != custom.belief.deed {
+      @customs[parent].until > custom.born
+    }
+  }
   // There's one standing custom to a deed, and room for six besides the valve's.
   claim every id, custom in @customs {
     every earlier in 0..id {
