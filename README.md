@@ -11,6 +11,24 @@ the end the works are dug up, and the handbook's family tree is laid over the re
 
 It's written in Stet, whose pages are experimental. It has only been tried in Chromium.
 
+## Questions for the owner
+
+The brief doesn't settle these.
+
+- **Should leaving the ending ask first?** Both of its buttons erase the finished century and its
+  notes at once, though "Start over" asks.
+- **How closely must a line state a custom?** Only capitals, spaces at either end and one final stop
+  or "!" are overlooked. So a doubled space, or "Never turn the valve" for "Do not touch the valve",
+  preserves nothing. The desk does say what will be forgotten.
+- **Should a valve that's turned for a trial be suspected first?** It's suspected last, as any staged
+  deed is. That matters only in a turn that disproves its custom.
+- **Should an emoji count as one of a line's 90 characters?** The fields count most as two, and cut
+  off a paste that's too long without saying so.
+- **Should a damaged save be reported?** One that can't be read leads to the first screen, and a
+  saved move that the rules refuse is skipped, both in silence.
+- **Must a save outlast a crash?** A browser that's killed can lose its last minute of play. Stet has
+  a safer store, but games in progress would have to be moved to it.
+
 ## How to play
 
 - **Meet the trouble.** Each keeper makes five decisions, two years apart. Keep the water above 8,
@@ -44,7 +62,8 @@ The proofs are about the game's rules. None is about what the page draws or the 
   and only `session` can make moves, so a view can't play ahead.
 - *Only tested:* That those two modules don't pass the secret on in some new way. For each deed, a
   test compares the text of a first term's screens at two works that look alike, of which only one
-  pipes that deed. A player who reads the source can of course work the laws out from the number.
+  pipes that deed. It wouldn't notice a leak through a color or a shape, or in a later term. A player
+  who reads the source can of course work the laws out from the number.
 
 **Staff adopt a custom only from a coincidence that they witnessed.**
 - *Proved:* Every custom dates from a turn in which its deed was done and its sign then came, or
@@ -54,8 +73,8 @@ The proofs are about the game's rules. None is about what the page draws or the 
   one. A custom keeps its belief, birth, witness and parent, and one that has ended never changes.
   It ends only by being disproved, dropped or forgotten, as the rules below say. Its parent is about
   the same deed, or is a standing taboo that the keeper obeyed in choosing that deed.
-- *Only tested:* That the valve is suspected first, which of several signs, witnesses or parents is
-  picked, and whether a line of a note states a custom.
+- *Only tested:* That the valve is suspected first, unless it was only staged for a trial, which of
+  several signs, witnesses or parents is picked, and whether a line of a note states a custom.
 
 **Confidence follows their count.** It's confirmations ÷ (confirmations + failures + 1), and below
 30% a custom is given up.
@@ -100,11 +119,12 @@ first screen.
   is a confirmation. That's how a taboo hardens by being obeyed.
 - A custom is forgotten at a handover once its witness has retired, unless it's a ritual or a line
   of the note states it. A note can keep a custom, but can't start or revive one.
+- A custom's witness is whoever had the night watch. If they were hired after the nuisance whose going
+  they noticed, it's the other junior.
 - There's one custom to a deed, and room for six, though the valve can always make a seventh.
 - A custom's parent is the custom that steered the keeper to its deed, or else the last one about
   that deed. Staging a deed for a trial is neither choosing it nor obeying its custom.
-- All three lines have to be written, and each holds 90 characters. The fields count most emoji as
-  two.
+- All three lines have to be written, and each holds 90 characters.
 - Nobody is dismissed. What can't be paid in money or goodwill is paid in water.
 
 ## The code

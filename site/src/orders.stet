@@ -28,7 +28,7 @@ pub spec fn is_as_ordered(turn: Turn, given: Orders, handbook: [Custom]) -> Bool
 }
 
 // The turn as it stands before any sign has shown. The deeds are in the order that the staff
-// suspect them, so the valve comes first.
+// suspect them: the valve if it's ordered, the response, and last a deed that's only staged.
 pub fn Orders.carried_out(self, trouble: Trouble, handbook: [Custom]) -> Turn {
   claim result.trouble == trouble and is_as_ordered(result, self, handbook)
 

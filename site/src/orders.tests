@@ -37,3 +37,8 @@ test "the valve is turned once, even if it's on trial as well" {
   orders = Orders { response: :well, turns_valve: true, trial: :valve }
   expect orders.carried_out(:drought, handbook).deeds == [:valve, :well]
 }
+
+test "a valve that's only staged for its trial is suspected after the response" {
+  orders = Orders { response: :well, trial: :valve }
+  expect orders.carried_out(:drought, handbook).deeds == [:well, :valve]
+}
