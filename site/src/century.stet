@@ -350,6 +350,9 @@ pub fn Century.preserved_by(self, lines: [Text]) -> List<Deed> {
     }
   }
 
+  claim result.size
+    == @lore.handbook().count(custom => lines.any(line => notes.states(line, custom.belief)))
+
   // A deed stands for its custom, since it has only one.
   prove every one in @lore.handbook() {
     every other in @lore.handbook() { one.belief.deed != other.belief.deed or one == other }
