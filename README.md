@@ -100,16 +100,16 @@ The proofs are about the game's rules. None is about what the page draws or the 
   A `tested claim` compares the draft with its note after every event of every page test.
 
 It's also proved that any of a trouble's three responses is accepted, however poor the keeper, with
-or without a trial of any standing custom, and is judged as a response to that trouble. So is that
-the analyst takes any fresh sign if she's had none in that term, and that the deed which the ending
+or without a trial of any standing custom, and is judged as a response to that trouble. So are
+these: the analyst takes any fresh sign if she's had none in that term, and the deed that the ending
 finds behind a coincidence was really done, in the turn that it gives. The verdicts are only tested,
 as are who handed a custom down and all that the page says and draws. Those tests compare it with a
 game that was worked out by hand, and with the rules after each move of two others.
 
-A move is checked as it's saved. If another tab has moved first, the move is refused and this tab
-catches up. So is beginning or abandoning a century, and changing a line or leaving a note that
-another tab has rewritten. A save is checked as it's read, and one that can't be read leads to the
-first screen.
+A tab doesn't save over what it hasn't shown. If another tab has changed the game, it won't move,
+begin or abandon, and if another has rewritten a line, it won't change that line or leave the note.
+It catches up instead. That's checked on every save, and tested. A save is checked as it's read too,
+and one that can't be read leads to the first screen.
 
 ## What the brief left open
 
