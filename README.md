@@ -11,24 +11,6 @@ the end the works are dug up, and the handbook's family tree is laid over the re
 
 It's written in Stet, whose pages are experimental. It has only been tried in Chromium.
 
-## Questions for the owner
-
-The brief doesn't settle these.
-
-- **Should leaving the ending ask first?** Both of its buttons erase the finished century and its
-  notes at once, though "Start over" asks.
-- **How closely must a line state a custom?** Only capitals, spaces at either end and one final stop
-  or "!" are overlooked. So a doubled space, or "Never turn the valve" for "Do not touch the valve",
-  preserves nothing. The desk does say what will be forgotten.
-- **Should a valve that's turned for a trial be suspected first?** It's suspected last, as any staged
-  deed is. That matters only in a turn that disproves its custom.
-- **Should an emoji count as one of a line's 90 characters?** The fields count most as two, and cut
-  off a paste that's too long without saying so.
-- **Should a damaged save be reported?** One that can't be read leads to the first screen, and a
-  saved move that the rules refuse is skipped, both in silence.
-- **Must a save outlast a crash?** A browser that's killed can lose its last minute of play. Stet has
-  a safer store, but games in progress would have to be moved to it.
-
 ## How to play
 
 - **Meet the trouble.** Each keeper makes five decisions, two years apart. Keep the water above 8,
@@ -124,8 +106,23 @@ and one that can't be read leads to the first screen.
 - There's one custom to a deed, and room for six, though the valve can always make a seventh.
 - A custom's parent is the custom that steered the keeper to its deed, or else the last one about
   that deed. Staging a deed for a trial is neither choosing it nor obeying its custom.
+- A valve that's only staged for a trial is suspected last, as any staged deed is.
 - All three lines have to be written, and each holds 90 characters.
+- A line states a custom if the whole of it is the rule. Capitals, spaces at either end and one final
+  stop or "!" are overlooked, and a run of spaces counts as one. A taboo may begin "Never", "Do not"
+  or "Don't", with a straight or a curly apostrophe, and the valve's may say "touch the valve" or
+  "turn the valve". A custom earns its goodwill once, however many lines state it.
+- In a century of the first or second edition, only the handbook's own words and spacing state a
+  custom, though capitals, the ends and the stop are overlooked there too.
 - Nobody is dismissed. What can't be paid in money or goodwill is paid in water.
+
+## Saving and erasing
+
+- "Start over" and both of the ending's buttons ask first, and say what will be lost. If another tab
+  changes the game while the question is open, accepting erases nothing, and this tab catches up.
+- If a save can't be read, the first screen says so until a new century is begun.
+- A saved move that the rules refuse is skipped.
+- A browser that's killed may lose its last minute of play.
 
 ## The code
 
