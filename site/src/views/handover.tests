@@ -63,11 +63,38 @@ test "nothing tidies a line on its way from the field to the successor" {
   }
 }
 
-test "a field takes no more than a line holds, so the keeper sees all that will be left" {
+const long_warning = "The analyst says that whatever brought brown water in 1905 was done in 1900, "
+  + "so whatever you do, never ring the bell."
+
+test "a line that's too long is kept whole, and holds up the note until it's shortened" {
   tab = open_game(first_term())
-  for line in 1..=3 { tab.type("Line {line}", "z".repeat(91)) }
-  expect draft_lines(tab) == List.filled(3, Text("z".repeat(90)))
-  expect not tab.is_disabled("Leave the note")
+  tab.type("Line 2", "b")
+  tab.type("Line 3", "c")
+  tab.paste("Line 1", long_warning)
+  for _ in 0..2 {
+    expect draft_lines(tab) == [long_warning, "b", "c"]
+    expect tab.texts(css(".excess")) == ["27 over"] and tab.is_disabled("Leave the note")
+    expect tab.texts(css(".consequences p")) == ["Shorten line 1 to 90 characters."]
+    tab.reload()
+  }
+
+  tab.type("Line 1", long_warning[..90])
+  expect tab.count(css(".excess, .consequences p")) == 0
+  tab.click("Leave the note")
+  expect saved_moves(tab) == first_term() + [hand_over([long_warning[..90], "b", "c"])]
+}
+
+test "a plain emoji is one character" {
+  tab = open_game(first_term())
+  tab.type("Line 2", "b")
+  tab.type("Line 3", "c")
+  tab.paste("Line 1", "🐍".repeat(91))
+  expect tab.value("Line 1") == "🐍".repeat(91)
+  expect tab.texts(css(".excess")) == ["1 over"] and tab.is_disabled("Leave the note")
+
+  tab.type("Line 1", "🐍".repeat(90))
+  tab.click("Leave the note")
+  expect tab.texts(css("dialog .letter li")) == ["🐍".repeat(90), "b", "c"]
 }
 
 test "the successor sees the spaces that were left" {
