@@ -74,7 +74,7 @@ test "a line that's too long is kept whole, and holds up the note until it's sho
   for _ in 0..2 {
     expect draft_lines(tab) == [long_warning, "b", "c"]
     expect tab.texts(css(".excess")) == ["27 over"] and tab.is_disabled("Leave the note")
-    expect tab.texts(css(".consequences p")) == ["Shorten line 1 to 90 characters."]
+    expect tab.texts(css(".consequences p")) == ["Line 1 is too long. Shorten it to 90 characters."]
     tab.reload()
   }
 
@@ -95,6 +95,59 @@ test "a plain emoji is one character" {
   tab.type("Line 1", "🐍".repeat(90))
   tab.click("Leave the note")
   expect tab.texts(css("dialog .letter li")) == ["🐍".repeat(90), "b", "c"]
+}
+
+// Counting by bytes, by UTF-16 units or by what's drawn would each get some of these wrong.
+table Glyph | spelling: Str  | characters: Int {
+  letter    | "z"            | 1
+  space     | " "            | 1
+  accented  | "é"            | 1
+  combined  | "e\u{301}"     | 2
+  emoji     | "🐍"           | 1
+  joined    | "👩\u{200D}🔬" | 3
+}
+
+// The glyph over and over, and then stops, which make up the count and keep the line from being
+// blank.
+fn line_of(glyph: Glyph, characters: Int) -> Text {
+  times = (characters - 1) / glyph.characters
+  glyph.spelling.repeat(times) + ".".repeat(characters - times * glyph.characters)
+}
+
+test "whatever is written is kept, and is either left whole or marked as too long" {
+  set_time_limit(120s)
+  glyph = Glyph.all[each(0..Glyph.all.size)]
+  counts = each([46, 89, 90], [91, 90, 1], [1, 400, 92])
+  is_pasted = each(false, true)
+  lines = counts.map(count => line_of(glyph, count))
+
+  // The lines are jotted in the term's last year, and then found on the desk.
+  tab = open_game(first_term()[..4])
+  for at, line in lines {
+    if is_pasted { tab.paste("Line {at + 1}", line) } else { tab.type("Line {at + 1}", line) }
+  }
+
+  expect_kept(tab, lines, counts)
+  choose(tab, :clamp)
+  tab.reload()
+  expect_kept(tab, lines, counts)
+
+  too_long = counts.count(count => count > 90)
+  expect tab.count(css(".too-long")) == too_long
+  expect tab.is_disabled("Leave the note") == (too_long > 0)
+  if too_long == 0 {
+    tab.click("Leave the note")
+    expect saved_moves(tab) == first_term() + [hand_over(lines)]
+  }
+}
+
+fn expect_kept(tab: BrowserTab, lines: [Text], counts: [Int]) {
+  expect draft_lines(tab) == lines
+  for at, count in counts {
+    marks: List<Text> = if count > 90 { ["{count - 90} over"] } else { [] }
+    expect tab.texts(css(".lines li:nth-child({at + 1}) .excess")) == marks
+    expect (tab.attribute("Line {at + 1}", "aria-invalid") == "true") == (count > 90)
+  }
 }
 
 test "the successor sees the spaces that were left" {
