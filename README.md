@@ -107,7 +107,10 @@ and one that can't be read leads to the first screen.
 - A custom's parent is the custom that steered the keeper to its deed, or else the last one about
   that deed. Staging a deed for a trial is neither choosing it nor obeying its custom.
 - A valve that's only staged for a trial is suspected last, as any staged deed is.
-- All three lines have to be written, and each holds 90 characters.
+- All three lines have to be written, and each holds 90 characters. A field keeps all that's typed or
+  pasted, but a longer line is marked with how many it's over, and the note can't be left until it
+  fits. Characters are Unicode code points. So a plain emoji is one, but one that's made of several,
+  such as a flag or a family, counts as several.
 - A line states a custom if the whole of it is the rule. Capitals, spaces at either end and one final
   stop or "!" are overlooked, and a run of spaces counts as one. A taboo may begin "Never", "Do not"
   or "Don't", with a straight or a curly apostrophe, and the valve's may say "touch the valve" or

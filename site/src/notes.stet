@@ -22,6 +22,14 @@ pub fn Note.from(lines: [Text]) -> Note? {
   Note { lines: [try Line.of(first), try Line.of(second), try Line.of(third)] }
 }
 
+// How many characters have to go before the line fits.
+pub fn excess(line: Str) -> Int {
+  claim result >= 0
+  claim every cut: Size { (line.char_count() - cut <= 90) == (cut >= result) }
+
+  max(0, line.char_count() - longest_line)
+}
+
 // What the engineer who built the works left for the first keeper.
 pub fn founders_note() -> Note {
   Note {

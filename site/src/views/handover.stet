@@ -54,15 +54,21 @@ pub view Handover() {
 view Lines() {
   <ol class="bare lines">
     for position, line in draft.lines key position {
+      excess = notes.excess(line)
       <li>
+        // A `maxlength` would cut a paste short, and count an emoji as two.
         <input
           aria-label="Line {position + 1}"
           placeholder="Line {position + 1}"
-          maxlength={longest_line}
+          aria-invalid={excess > 0}
+          aria-describedby={if excess > 0 { some("excess-{position}") } else { none }}
           autocomplete="off"
           value={line}
           on.input={draft.write(position, value)}
         />
+        if excess > 0 {
+          <small class="excess" id="excess-{position}">"{excess.with_commas()} over"</small>
+        }
         <button
           class="ghost icon small"
           aria-label="Rub out line {position + 1}"
@@ -85,6 +91,13 @@ view Consequences() {
   <div class="aside consequences">
     if draft.blank_count > 0 {
       <p>"{draft.blank_count.with_noun("line", "lines")} still to write."</p>
+    }
+    for position, line in draft.lines key position {
+      if notes.excess(line) > 0 {
+        <p class="too-long">
+          "Line {position + 1} is too long. Shorten it to {longest_line} characters."
+        </p>
+      }
     }
     if not @written.is_empty() {
       <p>
