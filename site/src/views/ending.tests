@@ -1,5 +1,5 @@
 import test_tabs { css }
-import ../helpers { open_game, readings, whole_century }
+import ../helpers { open_game, readings, save_of, whole_century }
 import ../notes
 import ../orders { Orders }
 
@@ -56,6 +56,26 @@ test "another works can be chosen" {
   tab.click("Keep another works")
   tab.reload()
   expect tab.is_visible("Begin the century")
+}
+
+// Each of the ending's buttons, with the answer that accepts its question.
+const ways_out: List<(Text, Text)> = [
+  ("Keep another works", "Erase it"),
+  ("Keep these again, knowing what you know", "Erase it and begin again"),
+]
+
+test "leaving the ending asks first, and declining keeps every note" {
+  set_time_limit(120s)
+  (button, _) = ways_out[each(0..ways_out.size)]
+  tab = open_game(whole_century())
+  lines = tab.texts(css(".letter li"))
+  tab.click(button)
+  expect tab.stored(:local, "century") == save_of(whole_century())
+  expect tab.has_text(css("dialog"), "Its notes, its customs and this ending will be lost.")
+  if each(false, true) { tab.press("escape") } else { tab.click("Cancel") }
+  expect tab.count(css("dialog")) == 0 and tab.texts(css(".letter li")) == lines
+  tab.reload()
+  expect lines.size == 33 and tab.texts(css(".letter li")) == lines
 }
 
 test "the summary counts every turn of the valve" {
