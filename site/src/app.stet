@@ -6,6 +6,11 @@ import ./views/ending { Ending }
 import ./views/office { Office }
 import ./views/title { Title }
 
+// No control, on any screen, erases a century or any of its moves without asking.
+claim before session.replace_save(seen, next) {
+  session.loses_nothing(seen, next) or dialog.confirm returned true
+}
+
 view Page() {
   <div class="page light">
     match session.works {

@@ -17,6 +17,15 @@ pub type WorksNumber = Int where 1 <= it <= most_works, "Choose a number from 1 
 pub data Save { works: WorksNumber? = none, moves: List<Move> = [], edition: Edition = :first }
 pub Save is Json
 
+// There was no century to lose, or it goes on with all of its moves.
+pub spec fn loses_nothing(before: Save, after: Save) -> Bool {
+  before.works is none
+    or (after.works == before.works
+      and after.edition == before.edition
+      and after.moves.size >= before.moves.size
+      and after.moves[..before.moves.size] == before.moves)
+}
+
 live saved = storage.slot("century", Save {}, on.outside_change: start_afresh())
 
 pub live save = @saved.value
