@@ -16,13 +16,7 @@ view Page() {
     match session.works {
       none => <Title/>
       some(works) if session.game.dig_up() is some(dig) => {
-        <Ending
-          key={session.save}
-          dig={dig}
-          works={works}
-          on.again={session.begin(works)}
-          on.leave={session.abandon(session.save)}
-        />
+        <Ending key={session.save} dig={dig} works={works}/>
       }
       some(_) => <Office/>
     }

@@ -70,8 +70,14 @@ fn replace_save(seen: Save, next: Save) -> Bool {
   })
 }
 
+// Begins a century where there's none.
 pub fn begin(number: WorksNumber) {
-  if not replace_save(copy @save, Save { works: number, edition: latest_edition }) { return }
+  seen = copy @save
+  if seen.works is none { begin_over(seen, number) }
+}
+
+pub fn begin_over(seen: Save, number: WorksNumber) {
+  if not replace_save(seen, Save { works: number, edition: latest_edition }) { return }
   start_afresh()
   draft.clear()
 }

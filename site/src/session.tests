@@ -45,6 +45,7 @@ test "a century that was begun under the first edition is played out under it" {
   expect tab.count(css(".letter")) == 11
 
   tab.click("Keep these again, knowing what you know")
+  tab.click("Erase it and begin again")
   expect tab.stored(:local, "century") == `{"works":90,"moves":[],"edition":"second"}`
 }
 
@@ -71,6 +72,7 @@ test "the browser gives a works its recorded laws, and keeps its number for a se
       "A full tower, Running the great engine, 5 years later",
     ]
   tab.click("Keep these again, knowing what you know")
+  tab.click("Erase it and begin again")
   expect tab.stored(:local, "century") == save_of([], number: 9999)
 }
 
@@ -204,8 +206,8 @@ const writers: List<(Int?, List<Text>)> = [
   (3, ["Rub out line 1"]),
   (5, ["Always clamp the leak."]),
   (5, ["Never drive the pumps."]),
-  (60, ["Keep another works"]),
-  (60, ["Keep these again, knowing what you know"]),
+  (60, ["Keep another works", "Erase it"]),
+  (60, ["Keep these again, knowing what you know", "Erase it and begin again"]),
 ]
 
 test "no control in a frozen tab overwrites what was played and written meanwhile" {
@@ -228,6 +230,7 @@ test "an ending that wakes to a century with fewer customs doesn't look for the 
   tab.click(css("#life-28 text"))
   tab.store(:local, "century", save_of(whole_century()), is_heard: false)
   tab.click("Keep another works")
+  tab.click("Erase it")
   expect tab.texts(css(".story h2")) == ["18. Never clamp the leak."]
 }
 

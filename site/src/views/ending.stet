@@ -1,12 +1,14 @@
 // The last screen, on which the works are dug up.
 import extra/data_table
+import widgets/dialog
 import ../century { Dig }
 import ../epilogue
 import ../events { Sign }
+import ../session { WorksNumber }
 import ./ancestry { Ancestry }
 import ./letter { Letter }
 
-pub view Ending(dig: Dig, works: Int, on.again, on.leave) {
+pub view Ending(dig: Dig, works: WorksNumber) {
   live customs = dig.lore.customs
 
   // The family tree scrolls to its chosen row as it appears, but the heading should be read first.
@@ -35,10 +37,36 @@ pub view Ending(dig: Dig, works: Int, on.again, on.leave) {
       </div>
     </section>
     <footer>
-      <button class="primary" on.click={on.leave()}>"Keep another works"</button>
-      <button on.click={on.again()}>"Keep these again, knowing what you know"</button>
+      <button class="primary" on.click={await ask_to_leave()}>"Keep another works"</button>
+      <button on.click={await ask_to_begin_again(works)}>
+        "Keep these again, knowing what you know"
+      </button>
     </footer>
   </main>
+}
+
+const loss = "Its notes, its customs and this ending will be lost."
+
+fn ask_to_leave() {
+  seen = copy session.save
+  is_sure = await dialog.confirm(
+    "Erase this century, and keep another works?",
+    detail: loss,
+    accept: "Erase it",
+    is_destructive: true,
+  )
+  if is_sure { session.abandon(seen) }
+}
+
+fn ask_to_begin_again(works: WorksNumber) {
+  seen = copy session.save
+  is_sure = await dialog.confirm(
+    "Erase this century, and keep these works again?",
+    detail: loss,
+    accept: "Erase it and begin again",
+    is_destructive: true,
+  )
+  if is_sure { session.begin_over(seen, works) }
 }
 
 view Laws(dig: Dig) {

@@ -1,5 +1,5 @@
-import test_tabs { css }
-import ../helpers { open_game, readings, save_of, whole_century }
+import test_tabs { css, open_tab }
+import ../helpers { choose, meet, open_game, readings, save_of, saved_moves, whole_century }
 import ../notes
 import ../orders { Orders }
 
@@ -46,6 +46,7 @@ test "the table has each law beside what the staff made of it" {
 test "the same works can be kept again from the start" {
   tab = open_game(whole_century())
   tab.click("Keep these again, knowing what you know")
+  tab.click("Erase it and begin again")
   tab.click("Take the keys")
   expect tab.texts(css(".trouble h2")) == ["1900: A quiet year"]
   expect readings(tab) == ["11", "10", "10", "4,000"]
@@ -54,6 +55,7 @@ test "the same works can be kept again from the start" {
 test "another works can be chosen" {
   tab = open_game(whole_century())
   tab.click("Keep another works")
+  tab.click("Erase it")
   tab.reload()
   expect tab.is_visible("Begin the century")
 }
@@ -76,6 +78,32 @@ test "leaving the ending asks first, and declining keeps every note" {
   expect tab.count(css("dialog")) == 0 and tab.texts(css(".letter li")) == lines
   tab.reload()
   expect lines.size == 33 and tab.texts(css(".letter li")) == lines
+}
+
+test "accepting doesn't erase a century that another tab began while the question was open" {
+  set_time_limit(120s)
+  (button, accept) = ways_out[each(0..ways_out.size)]
+  first = open_game(whole_century())
+  second = open_tab("/")
+  first.click(button)
+  second.click("Keep these again, knowing what you know")
+  second.click("Erase it and begin again")
+  second.click("Take the keys")
+  choose(second, :bell)
+  second.type("Line 1", "Mind the eels")
+  first.click(accept)
+  expect saved_moves(second) == [meet(:bell)] and second.value("Line 1") == "Mind the eels"
+  expect first.texts(css(".year")) == ["1902"] and first.count(css("dialog")) == 0
+}
+
+test "a tab that slept through another's new century catches up when it accepts" {
+  set_time_limit(120s)
+  (button, accept) = ways_out[each(0..ways_out.size)]
+  tab = open_game(whole_century())
+  tab.click(button)
+  tab.store(:local, "century", save_of([meet(:bell)]), is_heard: false)
+  tab.click(accept)
+  expect saved_moves(tab) == [meet(:bell)] and tab.texts(css(".year")) == ["1902"]
 }
 
 test "the summary counts every turn of the valve" {
