@@ -1,4 +1,5 @@
 import test_tabs { css, open_tab, wait }
+import ./editions { Edition }
 import ./events { Deed }
 import ./helpers { choose, first_term, hand_over, meet, open_game, readings, whole_century }
 
@@ -100,6 +101,21 @@ test "the rules open and close" {
   expect tab.has_text(css("dialog"), "1 goodwill for a hunch, 2 for a habit and 4 for a ritual")
   tab.press("escape")
   expect tab.count(css("dialog")) == 0
+}
+
+test "the rules give the wordings that this century takes" {
+  edition = Edition.all[each(0..Edition.all.size)]
+  tab = open_game([], edition: edition)
+  tab.click("How it works")
+  for wording in [
+    "“Never”, “Do not” or “Don’t”",
+    "“touch the valve” or “turn the valve”",
+    "extra spaces",
+  ] {
+    expect tab.has_text(css("dialog"), wording) == (edition == :third)
+  }
+
+  expect tab.has_text(css("dialog"), "the handbook’s own words") == (edition != :third)
 }
 
 test "starting over asks first, and leaves nothing of the old game" {

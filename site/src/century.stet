@@ -211,7 +211,7 @@ pub fn Century.play(edit self, move: Move) -> Bool {
     every id, custom in old @lore.customs {
       @lore.customs[id] == after_handover(
         custom,
-        note.lines.any(line => notes.states(line, custom.belief)),
+        note.lines.any(line => notes.states(line, custom.belief, @lore.edition)),
         @keeper(),
       )
     }
@@ -242,7 +242,7 @@ pub fn Century.play(edit self, move: Move) -> Bool {
   // A note earns 2 goodwill for each standing custom that it states, and moves no other gauge.
   claim if result and move is :hand_over(note) {
     stated = (old @lore.handbook()).count(
-      custom => note.lines.any(line => notes.states(line, custom.belief))
+      custom => note.lines.any(line => notes.states(line, custom.belief, @lore.edition))
     )
     @gauges == Gauges { ..old @gauges, goodwill: min(20, old @gauges.goodwill + 2 * stated) }
   }
@@ -346,12 +346,13 @@ pub fn Century.finding(self) -> Finding? {
 pub fn Century.preserved_by(self, lines: [Text]) -> List<Deed> {
   claim every custom in @lore.customs {
     if custom.fate == :standing {
-      result.has(custom.belief.deed) == lines.any(line => notes.states(line, custom.belief))
+      result.has(custom.belief.deed)
+        == lines.any(line => notes.states(line, custom.belief, @lore.edition))
     }
   }
 
-  claim result.size
-    == @lore.handbook().count(custom => lines.any(line => notes.states(line, custom.belief)))
+  claim result.size == @lore.handbook()
+    .count(custom => lines.any(line => notes.states(line, custom.belief, @lore.edition)))
 
   // A deed stands for its custom, since it has only one.
   prove every one in @lore.handbook() {
@@ -359,7 +360,7 @@ pub fn Century.preserved_by(self, lines: [Text]) -> List<Deed> {
   }
 
   @lore.handbook()
-    .filter(custom => lines.any(line => notes.states(line, custom.belief)))
+    .filter(custom => lines.any(line => notes.states(line, custom.belief, @lore.edition)))
     .map(custom => custom.belief.deed)
 }
 

@@ -2,6 +2,7 @@
 import json { Json }
 import storage
 import ./customs { Belief }
+import ./editions { Edition }
 import ./notes { Note, line_count }
 
 data Draft { lines: List<Text> = ["", "", ""] } where lines.size == line_count
@@ -38,9 +39,9 @@ pub fn toggle(text: Str) {
   }
 }
 
-pub fn rub_out_rule(belief: Belief) {
+pub fn rub_out_rule(belief: Belief, edition: Edition) {
   for position in 0..line_count {
-    if notes.states(@lines[position], belief) { write(position, "") }
+    if notes.states(@lines[position], belief, edition) { write(position, "") }
   }
 }
 

@@ -85,14 +85,22 @@ fn busy_move(game: Century, dice: Int) -> Move {
 pub fn fingerprint(record: Str) -> Text { codec.hex(sha256.sha256(record)[..8]) }
 
 // What the browser holds for a game that has these moves.
-pub fn save_of(moves: List<Move>, number: WorksNumber = works) -> Text {
-  json.encode(Save { works: number, moves, edition: latest_edition })
+pub fn save_of(
+  moves: List<Move>,
+  number: WorksNumber = works,
+  edition: Edition = latest_edition,
+) -> Text {
+  json.encode(Save { works: number, moves, edition })
 }
 
 // Opens the page on a saved game that has these moves.
-pub fn open_game(moves: List<Move>, number: WorksNumber = works) -> BrowserTab {
+pub fn open_game(
+  moves: List<Move>,
+  number: WorksNumber = works,
+  edition: Edition = latest_edition,
+) -> BrowserTab {
   tab = open_tab("/")
-  tab.store(:local, "century", save_of(moves, number: number))
+  tab.store(:local, "century", save_of(moves, number: number, edition: edition))
   tab.reload()
   if tab.is_visible("Take the keys") { tab.click("Take the keys") }
   tab

@@ -1,5 +1,6 @@
 // The three lines that one keeper leaves for the next.
 import ./customs { Belief }
+import ./editions { Edition }
 import ./phrases
 
 pub const line_count = 3
@@ -42,7 +43,14 @@ pub fn founders_note() -> Note {
 }
 
 // A line preserves a custom by stating its rule. Capitals and the final stop make no difference.
-pub fn states(line: Str, belief: Belief) -> Bool { gist(line) == gist(phrases.rule(belief)) }
+pub fn states(line: Str, belief: Belief, edition: Edition) -> Bool {
+  if not edition.allows_rewording() { return gist(line) == gist(phrases.rule(belief)) }
+
+  said = gist(single_spaced(line))
+  phrases.wordings(belief).any(wording => gist(wording) == said)
+}
+
+fn single_spaced(line: Str) -> Text { line.split(' ').list().filter(word => word != "").join(" ") }
 
 fn gist(line: Str) -> Text {
   words = line.trim()

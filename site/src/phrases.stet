@@ -43,6 +43,15 @@ pub fn rule(belief: Belief) -> Text {
   "{if belief.is_taboo() { "Never" } else { "Always" }} {of_deed(belief.deed).order}."
 }
 
+// Every way in which a keeper might word the rule.
+pub fn wordings(belief: Belief) -> List<Text> {
+  if not belief.is_taboo() { return [rule(belief)] }
+
+  var orders: List<Str> = [of_deed(belief.deed).order]
+  if belief.deed == :valve { orders.push("touch the valve") }
+  ["Never", "Do not", "Don't", "Don’t"].flat_map(ban => orders.map(order => "{ban} {order}."))
+}
+
 // What the staff think that the deed does, as in "brings eels".
 pub fn supposed_effect(belief: Belief) -> Text {
   noun = of_sign(belief.sign).noun

@@ -1,5 +1,6 @@
 import test_tabs { css }
-import ../helpers { open_game, whole_century }
+import ../editions { Edition }
+import ../helpers { hand_over, open_game, whole_century }
 
 with test_tabs
 
@@ -23,6 +24,18 @@ test "a custom's pin tells its story, and points to its real cause" {
   expect tab.attribute(css("path.descent.traced"), "d") == "M227 365Q227 445 237 445"
   expect (tab.attribute(css("path.believed"), "d") else "").ends_with(" 838 65")
   expect tab.count(css("#life-4 .written")) == 2
+}
+
+test "the ending credits a keeper's own words only in a century that took them" {
+  set_time_limit(120s)
+  edition = each(Edition.second, Edition.third)
+  var moves = whole_century()
+  moves[5] = hand_over(["Don’t  drive the pumps!", "Always ration the town.", "Bye."])
+  tab = open_game(moves, edition: edition)
+  tab.click(css("#life-3 text"))
+  expect tab.texts(css(".story h2")) == ["3. Never drive the pumps."]
+  expect tab.has_text(css(".story"), "Handed down by Ezra Tull.") == (edition == :third)
+  expect tab.count(css("#life-3 .written")) == Int(edition == :third)
 }
 
 test "the drawing has every pipe, deed, custom and descent" {

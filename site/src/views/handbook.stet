@@ -50,7 +50,8 @@ view Entry(custom: Custom) {
 view Choices(custom: Custom) {
   live wording = rule(custom.belief)
   live is_on_trial = session.trial == custom.belief.deed
-  live is_written = draft.lines.any(line => notes.states(line, custom.belief))
+  live edition = session.game.lore.edition
+  live is_written = draft.lines.any(line => notes.states(line, custom.belief, @edition))
 
   <div class="choices" role="group" aria-label={@wording}>
     <button
@@ -67,7 +68,9 @@ view Choices(custom: Custom) {
       aria-pressed={@is_written}
       disabled={draft.blank_count == 0 and not @is_written}
       data-tip="Give it one of your three lines."
-      on.click={if @is_written { draft.rub_out_rule(custom.belief) } else { draft.add(@wording) }}
+      on.click={
+        if @is_written { draft.rub_out_rule(custom.belief, @edition) } else { draft.add(@wording) }
+      }
     >
       "Preserve"
     </button>

@@ -1,4 +1,5 @@
 import test_tabs { BrowserTab, css }
+import ../editions { Edition }
 import ../events { Deed }
 import ../helpers { choose, first_term, hand_over, meet, open_game, readings, saved_moves }
 
@@ -187,4 +188,61 @@ test "the desk warns of a custom that's about to be forgotten" {
     == "Forgotten unless you write it down: “Always clamp the leak.”"
   tab.click("Always clamp the leak.")
   expect not tab.has_text(css(".consequences"), "Forgotten")
+}
+
+const reworded: List<Text> = [
+  "Never turn the valve.",
+  "Never  drive the pumps.",
+  "Don’t touch the valve!",
+]
+
+fn write_note(tab: BrowserTab, lines: [Text]) {
+  for position, line in lines { tab.type("Line {position + 1}", line) }
+}
+
+fn preserved_in_handbook(tab: BrowserTab) -> List<Text> {
+  tab.texts(css(".custom:has(.preserve[aria-pressed=true]) h3"))
+}
+
+test "a keeper's own words preserve a custom once, and reach the successor to the letter" {
+  tab = open_game(first_term())
+  write_note(tab, reworded)
+  expect tab.texts(css(".consequences p")) == ["Preserves 2 customs, for +4 goodwill."]
+  expect preserved_in_handbook(tab) == ["Do not touch the valve.", "Never drive the pumps."]
+  tab.click("Leave the note")
+  expect readings(tab)[2] == "17" and saved_moves(tab) == first_term() + [hand_over(reworded)]
+}
+
+test "a contradiction or a quotation preserves nothing" {
+  (third_line, promises, goodwill): (Text, List<Text>, Text) = each(
+    ("They say: don't drive the pumps.", [], "13"),
+    ("don't drive the pumps", ["Preserves 1 custom, for +2 goodwill."], "15"),
+  )
+  tab = open_game(first_term())
+  write_note(tab, ["Do not clamp the leak.", "Always touch the valve.", third_line])
+  expect tab.texts(css(".consequences p")) == promises
+  tab.click("Leave the note")
+  expect readings(tab)[2] == goodwill
+}
+
+test "an older century takes only the handbook's words, at the desk and in a note already left" {
+  edition = each(Edition.first, Edition.second)
+  tab = open_game(first_term(), edition: edition)
+  write_note(tab, reworded)
+  expect tab.count(css(".consequences p")) == 0 and preserved_in_handbook(tab).is_empty()
+  tab.click("Leave the note")
+  expect readings(tab)[2] == "13"
+  tab.close()
+  expect readings(open_game(first_term() + [hand_over(reworded)], edition: edition))[2] == "13"
+}
+
+test "Preserve rubs out just the lines that state its custom in this century" {
+  (edition, left): (Edition, List<Text>) = each(
+    (Edition.second, ["Never turn the valve.", "Always turn the valve.", ""]),
+    (Edition.third, ["", "Always turn the valve.", ""]),
+  )
+  tab = open_game(first_term(), edition: edition)
+  write_note(tab, ["Never turn the valve.", "Always turn the valve.", "Do not touch the valve."])
+  tab.click(css("#custom-valve .preserve"))
+  expect draft_lines(tab) == left
 }

@@ -64,4 +64,14 @@ view Rules() {
     "is forgotten once its witness has retired, unless it’s a ritual. Anything else that you’ve learned "
     "must fit in the same three lines."
   </p>
+  <p>
+    <b>"The rule has to be the whole line. "</b>
+    if session.game.lore.edition.allows_rewording() {
+      "Capitals, extra spaces and a final stop or “!” make no difference. A taboo may begin “Never”, "
+      "“Do not” or “Don’t”, and the valve’s may say “touch the valve” or “turn the valve”."
+    } else {
+      "In this century it takes the handbook’s own words and spacing, though capitals and a final "
+      "stop or “!” make no difference."
+    }
+  </p>
 }
