@@ -123,7 +123,8 @@ and one that can't be read leads to the first screen.
 
 - "Start over" and both of the ending's buttons ask first, and say what will be lost. If another tab
   changes the game while the question is open, accepting erases nothing, and this tab catches up.
-- If a save can't be read, the first screen says so until a new century is begun.
+- If a save can't be read, the first screen says so until a new century is begun, which replaces it.
+  A tab that already had the game open plays on, and saves it afresh.
 - A saved move that the rules refuse is skipped.
 - A browser that's killed may lose its last minute of play.
 

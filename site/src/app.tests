@@ -1,7 +1,9 @@
 import test_tabs { css, open_tab, wait }
 import ./editions { Edition }
 import ./events { Deed }
-import ./helpers { choose, first_term, hand_over, meet, open_game, readings, whole_century }
+import ./helpers {
+  choose, first_term, hand_over, meet, open_game, readings, save_of, whole_century,
+}
 
 with test_tabs
 
@@ -80,11 +82,47 @@ test "two tabs play one game, and an order that's half given doesn't carry into 
   expect first.texts(css(".year")) == ["1904"]
 }
 
-test "a save that can't be read leads to the first screen" {
+const unreadable = "A saved century couldn’t be read. Beginning a new one will replace it."
+
+test "a save that can't be read leads to the first screen, which says so until a century is begun" {
+  whole = save_of(first_term())
+  damaged = each(
+    Text(whole[..whole.size - 9]),
+    `{"works":2,"moves":[{"hand_over":{"lines":["only one"]}}]}`,
+    `{"works":2,"moves":[],"edition":"hundredth"}`,
+    "",
+  )
   tab = open_tab("/")
-  tab.store(:local, "century", `{"works":2,"moves":[{"hand_over":{"lines":["only one"]}}]}`)
-  tab.reload()
-  expect tab.is_visible("Begin the century")
+  expect not tab.is_visible(unreadable)
+  tab.store(:local, "century", damaged)
+  for _ in 0..2 {
+    tab.reload()
+    expect tab.is_visible(unreadable) and tab.stored(:local, "century") == damaged
+  }
+
+  is_full = each(false, true)
+  tab.set_storage_full(is_full)
+  tab.click("Begin the century")
+  tab.click("Take the keys")
+  tab.click("Start over")
+  tab.click("Abandon it")
+  expect tab.is_visible("Begin the century") and not tab.is_visible(unreadable)
+  if not is_full {
+    tab.reload()
+    expect tab.is_visible("Begin the century") and not tab.is_visible(unreadable)
+  }
+}
+
+test "a game that's open when its save is damaged goes on, and is saved afresh" {
+  tab = open_game([])
+  tab.store(:local, "century", "nonsense", is_heard: each(false, true))
+  choose(tab, :bell)
+  expect tab.stored(:local, "century") == save_of([meet(:bell)])
+}
+
+test "a saved move that the rules refuse is skipped, and the save isn't called unreadable" {
+  tab = open_game([meet(:bell), meet(:clamp), meet(:lunch)])
+  expect tab.texts(css(".year")) == ["1904"] and not tab.is_visible(unreadable)
 }
 
 test "the game goes on when the browser has no room to save it" {

@@ -32,6 +32,11 @@ pub live save = @saved.value
 pub live works = @save.works
 pub live game = century.replay(@works else 1, @save.moves, edition: @save.edition)
 
+// A browser that has no room keeps the unreadable text, even once another century has been begun.
+var has_begun = false
+
+pub live is_unreadable = @saved.is_unreadable and not @has_begun
+
 // These are only intentions, until the keeper meets the year's trouble.
 pub var turns_valve = false
 pub var trial: Deed? = none
@@ -78,6 +83,7 @@ pub fn begin(number: WorksNumber) {
 
 pub fn begin_over(seen: Save, number: WorksNumber) {
   if not replace_save(seen, Save { works: number, edition: latest_edition }) { return }
+  @has_begun = true
   start_afresh()
   draft.clear()
 }

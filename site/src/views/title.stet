@@ -14,6 +14,11 @@ pub view Title() {
       <p class="dates">"Borough Waterworks · 1900–2000"</p>
       <h1>"Do Not Touch the " <em>"Valve"</em></h1>
     </hgroup>
+    if session.is_unreadable {
+      <p class="unreadable" role="alert">
+        "A saved century couldn’t be read. Beginning a new one will replace it."
+      </p>
+    }
     <div
       role="switch"
       tabindex="0"
