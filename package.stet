@@ -9,4 +9,7 @@ limits site
   only site/src/century may use site/src/plumbing.Plumbing.new
   only site/src/session may use site/src/century.Century.play, site/src/century.replay
 
+  // The laws are read only by the functions that the claims in site/src/app.stet name.
+  only site/src/plumbing may use site/src/plumbing.stet except site/src/plumbing.Plumbing.new, site/src/plumbing.Plumbing.law, site/src/plumbing.Plumbing.signs_after, site/src/plumbing.Plumbing.signs_from
+
 ui site/

@@ -1,6 +1,9 @@
 // Do Not Touch the Valve. README.md says where to find each part.
 import widgets/dialog
 import widgets/tooltips
+import ./century { Century }
+import ./journal
+import ./plumbing { Plumbing }
 import ./session
 import ./views/ending { Ending }
 import ./views/office { Office }
@@ -10,6 +13,17 @@ import ./views/title { Title }
 claim before session.replace_save(seen, next) {
   session.loses_nothing(seen, next) or dialog.confirm returned true
 }
+
+// Before the ending, nothing on the page reads a law but a move and the analyst, and `secrecy`
+// proves how little those two tell.
+claim never uses Plumbing.law except [Century.play, Century.finding, Ending]
+claim never uses Plumbing.signs_after except [Century.play]
+claim never uses Plumbing.signs_from except [Ending]
+
+// Nor can the page ask either of them what would happen. It has only the moves that were made.
+claim never uses Century.play except [session.play, session.replayed]
+claim never uses Century.analyze except [Century.play]
+claim never uses Century.finding except [journal.finding]
 
 view Page() {
   <div class="page light">

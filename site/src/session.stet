@@ -2,7 +2,7 @@
 import json { Json }
 import storage
 import ./calendar { first_turn_of }
-import ./century { Move }
+import ./century { Century, Move }
 import ./customs { Custom, Link }
 import ./draft
 import ./editions { Edition, latest_edition }
@@ -30,7 +30,12 @@ live saved = storage.slot("century", Save {}, on.outside_change: start_afresh())
 
 pub live save = @saved.value
 pub live works = @save.works
-pub live game = century.replay(@works else 1, @save.moves, edition: @save.edition)
+pub live game = replayed()
+
+// This is a function so that a claim in app.stet can name it.
+fn replayed() -> Century {
+  century.replay(@works else 1, @save.moves, edition: @save.edition)
+}
 
 // A browser that has no room keeps the unreadable text, even once another century has been begun.
 var has_begun = false
