@@ -1,13 +1,10 @@
 // Proves that a keeper learns of the laws only by the signs and the analyst. Nothing calls this.
 part of century
 
-// Two games that are the same in all but their plumbing.
+// Two games that are the same in all but their plumbing. The other fields aren't listed, so that a
+// move can't leave a law in one that's added later.
 spec fn look_alike(one: Century, other: Century) -> Bool {
-  identical(one.troubles, other.troubles)
-    and identical(one.lore, other.lore)
-    and identical(one.notes, other.notes)
-    and identical(one.gauges, other.gauges)
-    and identical(one.samples, other.samples)
+  identical(Century { ..one, plumbing: other.plumbing }, other)
 }
 
 // They accept the same moves, and go on looking alike until they show different signs.
