@@ -6,7 +6,7 @@ last. Their hunches harden into habits and then rituals, and the cellar slowly b
 the end the works are dug up, and the handbook's family tree is laid over the real pipes.
 
     stet run --watch    # serves it at http://127.0.0.1:8080
-    stet test
+    stet test --scripts
     stet prove
 
 It's written in Stet, whose pages are experimental. It has only been tried in Chromium.
@@ -26,7 +26,8 @@ century. At some works, the valve isn't connected to anything.
 
 ## The rules that it keeps
 
-The proofs are about the game's rules. None is about what the page draws or the browser saves.
+The proofs are about the game's rules, and when the page may erase a save. None is about what the
+page draws or the browser stores.
 
 **The plumbing never changes its laws.**
 - *Proved:* No move changes a law or a past year, and a replay has the laws of its works number. A
@@ -40,12 +41,14 @@ The proofs are about the game's rules. None is about what the page draws or the 
 - *Proved:* Two games that differ only in their plumbing accept the same moves, and stay alike until
   their signs differ. The analyst takes at most one sign in a term, is never wrong, and tells only
   its timing. The works can be dug up exactly when the last note has been left.
-- *Checked by the compiler:* Only `century` can read a game's plumbing or build one from a number,
-  and only `session` can make moves, so a view can't play ahead.
-- *Only tested:* That those two modules don't pass the secret on in some new way. For each deed, a
-  test compares the text of a first term's screens at two works that look alike, of which only one
-  pipes that deed. It wouldn't notice a leak through a color or a shape, or in a later term. A player
-  who reads the source can of course work the laws out from the number.
+- *Checked by the compiler:* Outside the ending, nothing on the page reads a law except by way of a
+  move or the analyst's finding, so a view has nothing else to put in a word, a class, a color or a
+  shape. Only `session` makes moves, in the two functions that replay the save and add to it, and
+  only `journal` asks for the finding. test/leaks.py plants twelve leaks, and sees each refused.
+- *Only tested:* That those three functions are given the real game and not a made-up one, and that
+  the ending is drawn only once the works are dug up. For each deed, a test compares the text of a
+  first term's screens at two works that look alike, of which only one pipes that deed. A player who
+  reads the source can of course work the laws out from the number.
 
 **Staff adopt a custom only from a coincidence that they witnessed.**
 - *Proved:* Every custom dates from a turn in which its deed was done and its sign then came, or
@@ -74,12 +77,26 @@ The proofs are about the game's rules. None is about what the page draws or the 
   standing custom that it's found to state, and moves no other gauge.
 - *Only tested:* The figures for each deed and sign, and the costs that the buttons show.
 
-**Each successor receives exactly the three lines that you left.**
+**Each successor receives exactly the three lines that you left, and the page never shortens one.**
 - *Proved:* Any three lines that are written and fit make a note, to the letter. It's what the next
-  keeper inherits, and no move alters an earlier one.
+  keeper inherits, and no move alters an earlier one. A line's excess is just what has to go for it
+  to fit.
 - *Only tested:* Carrying the lines from the fields to the rules, through the browser's storage and
-  back to the screen. That's tried with odd spaces, capitals, quotes and accents, and with two tabs.
-  A `tested claim` compares the draft with its note after every event of every page test.
+  back to the screen. That's tried with odd spaces, capitals, quotes, accents, emoji and lines that
+  are too long, and with two tabs. A `tested claim` compares the draft with its note after every
+  event of every page test.
+
+**A century is erased only after you've agreed to lose that very century.**
+- *Proved:* No control replaces a century that it could read, or any of its moves, until a question
+  has been answered yes.
+- *Checked on every save, and tested:* That the save is still the one that was asked about. Two
+  centuries with the same works, edition and moves count as one.
+- *Only tested:* What each question says.
+
+**A game that's in progress comes out as it would have.**
+- *Proved:* A replay has the edition that it's given, and no move changes that.
+- *Only tested:* That an earlier edition's rules haven't changed, by the recorded centuries and by
+  trying each wording of each rule in each edition.
 
 It's also proved that any of a trouble's three responses is accepted, however poor the keeper, with
 or without a trial of any standing custom, and is judged as a response to that trouble. So are
@@ -90,8 +107,7 @@ game that was worked out by hand, and with the rules after each move of two othe
 
 A tab doesn't save over what it hasn't shown. If another tab has changed the game, it won't move,
 begin or abandon, and if another has rewritten a line, it won't change that line or leave the note.
-It catches up instead. That's checked on every save, and tested. A save is checked as it's read too,
-and one that can't be read leads to the first screen.
+It catches up instead. That's checked on every save, and tested.
 
 ## What the brief left open
 
@@ -117,6 +133,8 @@ and one that can't be read leads to the first screen.
   "turn the valve". A custom earns its goodwill once, however many lines state it.
 - In a century of the first or second edition, only the handbook's own words and spacing state a
   custom, though capitals, the ends and the stop are overlooked there too.
+- The lines that the desk offers are picked and unpicked to the letter. It's the desk's summary and
+  the handbook's Preserve buttons that say what a line states.
 - Nobody is dismissed. What can't be paid in money or goodwill is paid in water.
 
 ## Saving and erasing
@@ -125,6 +143,7 @@ and one that can't be read leads to the first screen.
   changes the game while the question is open, accepting erases nothing, and this tab catches up.
 - If a save can't be read, the first screen says so until a new century is begun, which replaces it.
   A tab that already had the game open plays on, and saves it afresh.
+- A build from before the third edition can't read a century that was begun under it.
 - A saved move that the rules refuse is skipped.
 - A browser that's killed may lose its last minute of play.
 
