@@ -87,11 +87,11 @@ page draws or the browser stores.
   event of every page test.
 
 **A century is erased only after you've agreed to lose that very century.**
-- *Proved:* No control replaces a century that it could read, or any of its moves, until a question
-  has been answered yes.
+- *Proved:* No control has `session`'s one saving function erase a century that it could read, or any
+  of its moves, until a question has been answered yes.
 - *Checked on every save, and tested:* That the save is still the one that was asked about. Two
   centuries with the same works, edition and moves count as one.
-- *Only tested:* What each question says.
+- *Only tested:* What each question says, and that no control writes the save some other way.
 
 **A game that's in progress comes out as it would have.**
 - *Proved:* A replay has the edition that it's given, and no move changes that.
