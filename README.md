@@ -18,11 +18,34 @@ It's written in Stet, whose pages are experimental. It has only been tried in Ch
 - **Deal with the handbook.** Defying a custom costs goodwill, and more as it hardens. You can
   *test* one for a fee, *preserve* it in your note, or *drop* it.
 - **Find things out.** Once in each term, the analyst will say in what year a fresh sign was caused.
+- **Stake your name.** Hold a theory, do its deed, and you've forecast its sign.
 - **Leave three lines.** The logbook and the analyst's finding go with their keeper.
 
 "How it works", on the page, has the figures. The game is saved in the browser as you go. Each works
 number has its own plumbing and troubles, so give yours to a friend to have them play the same
 century. At some works, the valve isn't connected to anything.
+
+## Theories
+
+- A theory names a deed, a sign and a delay: "Turning the valve brings brown water after 5 years." A
+  keeper holds up to three different ones, and takes them up or withdraws them for nothing until the
+  note is left.
+- Each sign in the logbook offers the theories that would explain it by this keeper's own deeds. Once
+  their analyst has examined a sign, only those with her delay are offered, or none if it keeps its
+  own time. That goes for every showing of the sign in the term, since it has only one law.
+- Doing a held theory's deed, or staging it for a trial, forecasts its sign, unless that would be
+  after 1999. If the sign shows in that year, for any reason, the keeper earns 2 goodwill. If not, it
+  costs 2, and the theory is given up. That's added to the rest of the turn before any dial's limit,
+  and before the water pays a shortfall.
+- A theory that's withdrawn, given up or left out of the note loses its open forecasts, for good and
+  at no cost.
+- The successor holds just the theories that the note states, whoever held them. The sentence has to
+  be the whole line, is read as leniently as a custom's rule, and earns nothing. She sees only her
+  own open forecasts, and hears of an inherited one when it's settled.
+- The staff take no notice of theories.
+- The ending lists each theory that made a forecast, even if none was ever settled. A pipe is proved
+  if its right theory had a forecast come true.
+- Theories came with the fourth edition of the rules. An older century has none anywhere.
 
 ## The rules that it keeps
 
@@ -86,6 +109,10 @@ page draws or the browser stores.
   are too long, and with two tabs. A `tested claim` compares the draft with its note after every
   event of every page test.
 
+**A forecast is settled at most once, in its own year, and only by whether its sign showed.**
+
+**A theory reaches the next keeper only through the three lines.**
+
 **A century is erased only after you've agreed to lose that very century.**
 - *Proved:* No control has `session`'s one saving function erase a century that it could read, or any
   of its moves, until a question has been answered yes.
@@ -136,6 +163,10 @@ It catches up instead. That's checked on every save, and tested.
 - The lines that the desk offers are picked and unpicked to the letter. It's the desk's summary and
   the handbook's Preserve buttons that say what a line states.
 - Nobody is dismissed. What can't be paid in money or goodwill is paid in water.
+- A defiance or a forecast that all three responses share is said once, above them. Each response's
+  figures still include it.
+- At 1366 by 800, all three responses are in view. The picture shrinks when they need its room.
+- On a phone, the ending's drawing opens enlarged, and is dragged to see the rest.
 
 ## Saving and erasing
 
