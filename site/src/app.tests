@@ -150,10 +150,10 @@ test "the rules give the wordings that this century takes" {
     "“touch the valve” or “turn the valve”",
     "extra spaces",
   ] {
-    expect tab.has_text(css("dialog"), wording) == (edition == :third)
+    expect tab.has_text(css("dialog"), wording) == (edition is :third | :fourth)
   }
 
-  expect tab.has_text(css("dialog"), "the handbook’s own words") == (edition != :third)
+  expect tab.has_text(css("dialog"), "the handbook’s own words") == (edition is :first | :second)
 }
 
 test "starting over asks first, and leaves nothing of the old game" {

@@ -13,11 +13,19 @@ import ./lore { Lore, after_handover, has_watched, keeps_history }
 import ./notes { Note }
 import ./orders { Orders, is_as_ordered, penalty }
 import ./plumbing { Law, Plumbing, is_due }
+import ./theories { Stakes, Theory }
 
 // The staff are this much warmer to a new keeper for each of their customs that the note preserves.
 pub const thanks_for_a_line = 2
 
-pub type Move = meet(Orders) | drop(Deed) | analyze(Sign) | hand_over(Note)
+pub type Move =
+  | meet(Orders)
+  | drop(Deed)
+  | analyze(Sign)
+  | hand_over(Note)
+  | take_up(Theory)
+  | withdraw(Theory)
+
 pub Move is Json
 
 pub type Phase = trouble(Trouble) | handover | ended
@@ -45,6 +53,7 @@ pub type Century {
   pub readonly notes: List<Note>,
   pub readonly gauges: Gauges = Gauges {},
   pub readonly samples: List<Sample> = [],
+  pub readonly stakes: Stakes = Stakes(),
 }
   claim obeys(@lore.turns, @plumbing)
   claim @troubles.size == turn_count
@@ -267,6 +276,8 @@ pub fn Century.play(edit self, move: Move) -> Bool {
     :drop(deed) => @drop(deed)
     :analyze(sign) => @analyze(sign)
     :hand_over(note) => @hand_over(note)
+    :take_up(theory) => @take_up(theory)
+    :withdraw(theory) => @withdraw(theory)
   }
 }
 
@@ -340,6 +351,22 @@ pub fn Century.finding(self) -> Finding? {
     :siphon(period) => :recurs(sample, period)
     :pipe(_, delay) => :dated(sample, sample.turn - delay)
   }
+}
+
+pub fn Century.can_take_up(self, theory: Theory) -> Bool {
+  @lore.edition.has_theories() and @phase() != :ended and @stakes.has_room_for(theory)
+}
+
+fn Century.take_up(edit self, theory: Theory) -> Bool {
+  if not @can_take_up(theory) { return false }
+  @stakes.take_up(theory)
+  true
+}
+
+fn Century.withdraw(edit self, theory: Theory) -> Bool {
+  if @phase() == :ended or not @stakes.held.has(theory) { return false }
+  @stakes.withdraw(theory)
+  true
 }
 
 // The deeds whose customs these lines would preserve.

@@ -116,11 +116,13 @@ test "every works number keeps its troubles, and each keeper meets all four kind
   expect fingerprint(record) == "a20296523aa8689b"
 }
 
-// These keepers copy the handbook's words, so the third edition plays as the second did.
+// These keepers copy the handbook's words, and hold no theories, so the later editions play as the
+// second did.
 table recorded_in(edition: Edition) -> Str {
   :first  => "1ba2961bcfdb57ca"
   :second => "332318e058e040e5"
   :third  => "332318e058e040e5"
+  :fourth => "332318e058e040e5"
 }
 
 test "a hundred recorded centuries of each edition replay as they were played" {

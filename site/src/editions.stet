@@ -3,8 +3,10 @@
 
 // In the first, the night watch is the witness even of a sign that came before they were hired.
 // Until the third, a line states a custom only in the handbook's own words and spacing.
-pub type Edition = first | second | third
+// Until the fourth, keepers have no theories.
+pub type Edition = first | second | third | fourth
 
-pub const latest_edition = Edition.third
+pub const latest_edition = Edition.fourth
 
 pub fn Edition.allows_rewording(self) -> Bool { self is not :first | :second }
+pub fn Edition.has_theories(self) -> Bool { self is not :first | :second | :third }

@@ -15,6 +15,8 @@ import ./notes { Note }
 import ./orders { Orders }
 import ./phrases
 import ./session { Save, WorksNumber }
+import ./plumbing { Delay }
+import ./theories { Theory }
 
 pub const works = 2
 
@@ -23,6 +25,13 @@ pub fn meet(response: Deed) -> Move { :meet(Orders { response }) }
 pub fn hand_over(lines: List<Text>) -> Move {
   :hand_over(Note.from(lines) else panic("those lines aren't a note"))
 }
+
+// A theory whose delay is given in years, as a keeper would give it.
+pub fn theory(deed: Deed, sign: Sign, years: Int) -> Theory {
+  Theory { deed, sign, delay: Delay.of(years / 2) else panic("no pipe takes that long") }
+}
+
+pub fn take_up(deed: Deed, sign: Sign, years: Int) -> Move { :take_up(theory(deed, sign, years)) }
 
 // The signs that follow are eels, nothing, brown water, nothing and a full tower.
 pub fn first_term() -> List<Move> {

@@ -54,7 +54,7 @@ test "each wording states its own rule and no other, though older editions take 
     spaced = plain.replace(" ", gap)
     for line in [spaced, "{spaced}.", "{gap}{spaced.upper_ascii()}!{gap}"] {
       for edition in Edition.all {
-        counts = if edition == :third { is_rule } else { is_handbooks and gap == " " }
+        counts = if edition is :third | :fourth { is_rule } else { is_handbooks and gap == " " }
         expected: List<(Deed, Bool)> = if counts { [(deed, is_taboo)] } else { [] }
         expect stated_by(line, edition) == expected
       }

@@ -33,6 +33,7 @@ pub proof fn lookalikes_answer_alike(
   custom: Custom,
   sign: Sign,
   lines: [Text],
+  theory: Theory,
 ) {
   require look_alike(one, other)
 
@@ -40,6 +41,7 @@ pub proof fn lookalikes_answer_alike(
   claim one.phase() == other.phase() and one.inherited_note() == other.inherited_note()
   claim one.can_drop(custom) == other.can_drop(custom)
   claim one.can_analyze(sign) == other.can_analyze(sign)
+  claim one.can_take_up(theory) == other.can_take_up(theory)
   claim one.preserved_by(lines) == other.preserved_by(lines)
 }
 

@@ -46,7 +46,7 @@ test "a century that was begun under the first edition is played out under it" {
 
   tab.click("Keep these again, knowing what you know")
   tab.click("Erase it and begin again")
-  expect tab.stored(:local, "century") == `{"works":90,"moves":[],"edition":"third"}`
+  expect tab.stored(:local, "century") == `{"works":90,"moves":[],"edition":"fourth"}`
 }
 
 test "the number that's typed is the one that's played" {

@@ -73,6 +73,7 @@ fn make_by_hand(tab: BrowserTab, move: Move) {
       expect tab.texts(css("dialog .letter li")) == note.lines
       tab.click("Take the keys")
     }
+    :take_up(_) | :withdraw(_) => panic("the page has no control for theories")
   }
 }
 
