@@ -8,12 +8,12 @@ import ./calendar { keeper_at, keeper_count, turn_count, turns_per_keeper }
 import ./customs { Custom, price_of }
 import ./editions { Edition, latest_edition }
 import ./events { Deed, Sign, Trouble, Turn }
-import ./gauges { Gauges, is_settled, top_level }
+import ./gauges { Effect, Gauges, is_settled, top_level }
 import ./lore { Lore, after_handover, has_watched, keeps_history }
 import ./notes { Note }
 import ./orders { Orders, is_as_ordered, penalty }
 import ./plumbing { Law, Plumbing, is_due }
-import ./theories { Stakes, Theory }
+import ./theories { Stakes, Theory, payout }
 
 // The staff are this much warmer to a new keeper for each of their customs that the note preserves.
 pub const thanks_for_a_line = 2
@@ -144,13 +144,14 @@ pub fn Century.dig_up(self) -> Dig? {
 }
 
 // A turn costs its response, any trial's fee and each custom that it defies, and brings the
-// springs, the rates and whatever its signs do.
+// springs, the rates, whatever its signs do and what its forecasts win or lose.
 spec fn is_charged(
   before: Gauges,
   after: Gauges,
   response: Deed,
   turn: Turn,
   handbook: [Custom],
+  winnings: Int,
 ) -> Bool {
   fee = if turn.tested is none { 0 } else { 2 }
   defiance = handbook.sum(custom => penalty(custom, turn))
@@ -159,7 +160,7 @@ spec fn is_charged(
     after,
     response.water + turn.signs.sum(sign => sign.water) + 2 - before.people / 5000,
     response.money + turn.signs.sum(sign => sign.money) + 1 - fee,
-    response.goodwill + turn.signs.sum(sign => sign.goodwill) - defiance,
+    response.goodwill + turn.signs.sum(sign => sign.goodwill) - defiance + winnings,
   )
 }
 
@@ -235,6 +236,9 @@ pub fn Century.play(edit self, move: Move) -> Bool {
         given.response,
         @lore.turns[old @turn()],
         old @lore.handbook(),
+        (old @stakes.forecasts).sum(
+          forecast => payout(forecast, @lore.turns[old @turn()], old @turn())
+        ),
       )
   }
 
@@ -294,7 +298,8 @@ fn Century.meet(edit self, given: Orders) -> Bool {
   // The orders are priced before the signs show, which makes no difference to what was defied.
   prove handbook.sum(custom => penalty(custom, turn))
     == handbook.sum(custom => penalty(custom, given.carried_out(trouble, handbook)))
-  @gauges = @gauges.after(effect)
+  winnings = @stakes.follow(turn, @turn())
+  @gauges = @gauges.after(effect.plus(Effect { goodwill: winnings }))
   @lore.witness(turn)
   true
 }

@@ -22,6 +22,8 @@ pub const works = 2
 
 pub fn meet(response: Deed) -> Move { :meet(Orders { response }) }
 
+pub fn with_valve(response: Deed) -> Move { :meet(Orders { response, turns_valve: true }) }
+
 pub fn hand_over(lines: List<Text>) -> Move {
   :hand_over(Note.from(lines) else panic("those lines aren't a note"))
 }
