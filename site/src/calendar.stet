@@ -13,6 +13,9 @@ pub fn first_turn_of(keeper: Int) -> Int { keeper * turns_per_keeper }
 pub fn deed_year(turn: Int) -> Int { first_year + 2 * turn }
 pub fn sign_year(turn: Int) -> Int { deed_year(turn) + 1 }
 
+// A sign shows in the second year of its turn, so a pipe takes an odd number of years.
+pub fn years_for(delay: Int) -> Int { sign_year(delay) - deed_year(0) }
+
 // The staff are numbered in the order that they're hired. The eldest retires with each keeper.
 pub fn is_on_crew(member: Int, keeper: Int) -> Bool { keeper <= member < keeper + crew_size }
 

@@ -402,6 +402,7 @@ fn Century.hand_over(edit self, note: Note) -> Bool {
   written = @preserved_by(note.lines)
   @gauges.goodwill = min(top_level, @gauges.goodwill + thanks_for_a_line * written.size)
   @lore.change_keeper(written, @keeper() + 1)
+  @stakes.hold_only(notes.handed_down(note.lines, @lore.edition))
   @notes.push(note)
   true
 }

@@ -1,6 +1,6 @@
 // The ending's findings, put into sentences.
 import fields
-import ./calendar { deed_year, sign_year }
+import ./calendar { deed_year, sign_year, years_for }
 import ./century { Dig }
 import ./customs { Custom }
 import ./events { Deed, Sign }
@@ -11,9 +11,6 @@ import ./stories { keeper_name, staff_name }
 
 fn noun(sign: Sign) -> Str { phrases.of_sign(sign).noun }
 fn doing(deed: Deed) -> Str { phrases.of_deed(deed).doing }
-
-// A sign shows in the second year of its turn, so a pipe takes an odd number of years.
-pub fn years_for(delay: Int) -> Int { sign_year(delay) - deed_year(0) }
 
 // What a deed really brings, as in "eels after 5 years".
 pub fn true_effects(plumbing: Plumbing, deed: Deed) -> List<Text> {

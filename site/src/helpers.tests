@@ -15,7 +15,7 @@ import ./notes { Note }
 import ./orders { Orders }
 import ./phrases
 import ./session { Save, WorksNumber }
-import ./plumbing { Delay }
+import ./plumbing { Delay, Plumbing }
 import ./theories { Theory }
 
 pub const works = 2
@@ -90,6 +90,36 @@ fn busy_move(game: Century, dice: Int) -> Move {
     turns_valve: dice / 256 % 4 == 0,
     trial: if dice % 8 == 3 { belief?.deed } else { none },
   })
+}
+
+// A whole century whose keepers take up, withdraw and hand down theories, both right and wrong.
+// A record depends on every choice that's made here too.
+pub fn theorizing_century(number: Int) -> List<Move> {
+  var game = Century(number), moves = List<Move>(), dice = number
+  while game.phase() != :ended {
+    dice = (dice * 75 + 74) % 65_537
+    move = theorizing_move(game, dice, guess(number, dice / 8))
+    if game.play(move) { moves.push(move) }
+  }
+
+  moves
+}
+
+fn guess(number: Int, dice: Int) -> Theory {
+  sign = Sign.all[dice % 7]
+  wild = theory(if dice % 2 == 0 { :valve } else { Deed.all[dice % 13] }, sign, 5 + 2 * (dice % 3))
+  :pipe(deed, delay) = Plumbing(number).law(sign) else return wild
+  if dice % 5 < 2 { Theory { deed, sign, delay } } else { wild }
+}
+
+fn theorizing_move(game: Century, dice: Int, guessed: Theory) -> Move {
+  held = game.stakes.held
+  if dice % 5 == 0 { return :take_up(guessed) }
+  if dice % 23 == 0 and held.get(dice % 3) is some(doubted) { return :withdraw(doubted) }
+  if game.phase() != :handover { return busy_move(game, dice) }
+
+  lines = [held.get(0), held.get(2), some(guessed)].map(kept => kept.map(phrases.sentence) else "No.")
+  hand_over([lines[0], lines[1], lines[2]])
 }
 
 // Stands for a record that's too long to write out in a test.

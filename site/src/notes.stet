@@ -1,7 +1,9 @@
 // The three lines that one keeper leaves for the next.
 import ./customs { Belief }
 import ./editions { Edition }
+import ./events { Deed }
 import ./phrases
+import ./theories { Theory }
 
 pub const line_count = 3
 pub const longest_line = 90
@@ -48,6 +50,25 @@ pub fn states(line: Str, belief: Belief, edition: Edition) -> Bool {
 
   said = gist(single_spaced(line))
   phrases.wordings(belief).any(wording => gist(wording) == said)
+}
+
+// The theory whose sentence is the whole line, read as leniently as a rule is.
+pub fn theory_in(line: Str) -> Theory? {
+  said = gist(single_spaced(line))
+  deed = try Deed.all.first_where(deed => said.starts_with(phrases.of_deed(deed).doing))
+  theories.about(deed).first_where(theory => gist(phrases.sentence(theory)) == said)
+}
+
+// The theories that these lines would hand down, each once.
+pub fn handed_down(lines: [Text], edition: Edition) -> List<Theory> {
+  if not edition.has_theories() { return [] }
+
+  var stated = List<Theory>()
+  for line in lines {
+    if theory_in(line) is some(theory) and not stated.has(theory) { stated.push(theory) }
+  }
+
+  stated
 }
 
 fn single_spaced(line: Str) -> Text { line.split(' ').list().filter(word => word != "").join(" ") }

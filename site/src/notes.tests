@@ -1,4 +1,4 @@
-import ./events { Deed }
+import ./helpers { theory }
 
 test "a note is three lines, kept to the letter" {
   lines: List<Text> = ["  Mind the eels ", "Ünd <b>so</b> on", "é".repeat(90)]
@@ -79,5 +79,37 @@ test "nothing else is overlooked" (edition: Edition) {
     "Never\tdrive the pumps.",
   ] {
     expect stated_by(line, edition).is_empty()
+  }
+}
+
+test "each theory's sentence fits a line, and states that theory and no custom" {
+  every_theory = Deed.all.flat_map(theories.about)
+  expect Set.of(every_theory).size == 13 * 7 * 3
+  for meant in every_theory {
+    sentence = phrases.sentence(meant)
+    bare = sentence[..sentence.size - 1]
+    expect excess(sentence) == 0 and stated_by(sentence, :fourth).is_empty()
+    for line in [sentence, Text(bare), "  {bare.upper_ascii().replace(" ", "   ")}! "] {
+      expect theory_in(line) == meant
+    }
+  }
+}
+
+test "a theory has to be the whole line" {
+  expect theory_in("Turning the valve brings brown water after 5 years.")
+    == theory(:valve, :rust, 5)
+  for line in [
+    "",
+    "Do not touch the valve.",
+    "I think turning the valve brings brown water after 5 years.",
+    "Turning the valve brings brown water after 5 years, I think.",
+    "Turning the valve brings brown water.",
+    "Turning the valve brings brown water after 6 years.",
+    "Turning the valve brings brown water after 05 years.",
+    "Turning the valve brings brown water after five years.",
+    "Turning the valve brings brown water after 5 years?",
+    "Turning the valve brings brown water after 5 years..",
+  ] {
+    expect theory_in(line) is none
   }
 }

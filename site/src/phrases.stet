@@ -1,6 +1,8 @@
 // The words for each deed and sign, from which the page builds its sentences.
+import ./calendar { years_for }
 import ./customs { Belief }
 import ./events { Deed, Sign }
+import ./theories { Theory }
 
 // `order` follows "Always" or "Never", and `done` follows "I".
 pub data DeedWords { order: Str, done: Str, doing: Str }
@@ -56,6 +58,12 @@ pub fn wordings(belief: Belief) -> List<Text> {
 pub fn supposed_effect(belief: Belief) -> Text {
   noun = of_sign(belief.sign).noun
   if belief.link == :brings { "brings {noun}" } else { "keeps {noun} away" }
+}
+
+// A theory as it's shown, and as it's written in a note that hands it down.
+pub fn sentence(theory: Theory) -> Text {
+  doing = capitalized(of_deed(theory.deed).doing)
+  "{doing} brings {of_sign(theory.sign).noun} after {years_for(theory.delay)} years."
 }
 
 // What the staff do about a custom once it has become a ritual.

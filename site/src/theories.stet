@@ -12,6 +12,12 @@ pub const stake = 2
 // That a deed brings a sign, so many turns later.
 pub data Theory { deed: Deed, sign: Sign, delay: Delay }
 
+pub const delays: List<Delay> = [2, 3, 4]
+
+pub fn about(deed: Deed) -> List<Theory> {
+  Sign.all.flat_map(sign => delays.map(delay => Theory { deed, sign, delay }))
+}
+
 pub table Outcome | goodwill: Int {
   open            | 0
   came_true       | stake
@@ -60,7 +66,7 @@ pub fn Stakes.withdraw(edit self, theory: Theory) {
 }
 
 // Any other theory's open forecasts lapse, so that taking it up again can't bring them back.
-fn Stakes.hold_only(edit self, take kept: List<Theory>) {
+pub fn Stakes.hold_only(edit self, take kept: List<Theory>) {
   @forecasts = @forecasts.map(forecast => {
     is_lost = forecast.outcome == :open and not kept.has(forecast.theory)
     if is_lost { Forecast { ..forecast, outcome: :lapsed } } else { forecast }

@@ -1,9 +1,13 @@
-import ./calendar { sign_year }
+import ./calendar { deed_year, sign_year }
 import ./century { Century, Move, replay }
 import ./editions { Edition }
 import ./gauges { Gauges }
 import ./orders { Orders }
-import ./helpers { first_term, meet, with_valve, take_up, theory, whole_century, works }
+import ./phrases
+import ./helpers {
+  fingerprint, theorizing_century, first_term, hand_over, meet, with_valve, take_up, theory,
+  whole_century, works,
+}
 
 test "a keeper holds up to three different theories, for nothing" {
   var game = Century(works)
@@ -98,6 +102,121 @@ test "nothing is forecast for after 1999" {
   moves = whole_century()[..56] + [take_up(:valve, :rust, 5)]
   game = replay(works, whole_century())
   late = [47, 48].map(turn => with_valve(game.lore.turns[turn].deeds[0]))
-  expect calendar.deed_year(replay(works, moves).turn()) == 1994
+  expect deed_year(replay(works, moves).turn()) == 1994
   expect forecasts_after(moves + late) == [(1999, :open)]
+}
+
+// The usual term, in whose last turn the clamp forecasts the knocking for 1913, and then a note.
+fn handing_down(line: Text) -> List<Move> {
+  first_term()[..4] + [take_up(:clamp, :knocking, 5), meet(:clamp), hand_over([line, "b", "c"])]
+}
+
+test "a stated theory reaches the successor with its forecasts, and its line earns nothing" {
+  moves = handing_down("clamping the leak  brings the knocking after 5 years!")
+  game = replay(works, moves)
+  expect game.gauges.goodwill == 13 and game.stakes.held == [theory(:clamp, :knocking, 5)]
+
+  later = moves + [meet(:clamp), meet(:well)]
+  expect forecasts_after(later) == [(1913, :came_true), (1915, :open)]
+  expect goodwill_over(later).last() == 12
+}
+
+test "a theory that isn't stated is lost with its forecasts, even if it's taken up again at once" {
+  moves = handing_down("I think clamping the leak  brings the knocking after 5 years!")
+  game = replay(works, moves)
+  expect game.gauges.goodwill == 13 and game.stakes.held.is_empty()
+
+  later = moves + [take_up(:clamp, :knocking, 5), meet(:clamp), meet(:well)]
+  expect forecasts_after(later) == [(1913, :lapsed), (1915, :open)]
+  expect goodwill_over(later).last() == 10
+}
+
+test "a note hands down a theory that its writer never held, once, but not in an older century" (
+  edition: Edition,
+) {
+  line = "Making ice brings eels after 9 years."
+  moves = first_term() + [take_up(:bell, :eels, 7), hand_over([line, "b", line.upper_ascii()])]
+  expected: List<Theory> = if edition == :fourth { [theory(:ice, :eels, 9)] } else { [] }
+  expect replay(works, moves, edition: edition).stakes.held == expected
+}
+
+// The rules as the owner gave them, in sentences and years. It shares no code with `Stakes`.
+data Model { held: List<Text> = [], open: List<(Text, Int)> = [] }
+
+fn Model.lose(edit self, sentence: Str) {
+  @held.retain(other => other != sentence)
+  @open.retain(((other, _)) => other != sentence)
+}
+
+fn Model.live_through(edit self, turn: Turn, year: Int) -> Int {
+  for sentence in @held {
+    is_done =
+      turn.deeds.any(deed => sentence.lower_ascii().starts_with(phrases.of_deed(deed).doing))
+    wait =
+      [5, 7, 9].first_where(years => sentence.contains("{years}")) else panic("it has no delay")
+    if is_done and year + wait <= 1999 { @open.push((sentence, year + wait)) }
+  }
+
+  var goodwill = 0
+  for (sentence, _) in @open.filter(((_, due)) => due == year + 1) {
+    has_shown =
+      turn.signs.any(sign => sentence.contains("brings {phrases.of_sign(sign).noun} after"))
+    goodwill += if has_shown { 2 } else { -2 }
+    if not has_shown { @lose(sentence) }
+  }
+
+  @open.retain(((_, due)) => due != year + 1)
+  goodwill
+}
+
+test "the theories, the forecasts and the gauges agree with a plain model" (number: u16) {
+  var game = Century(number), model = Model {}
+  for move in theorizing_century(number) {
+    before = copy game
+    expect game.play(move)
+    match move {
+      :take_up(taken) => model.held.push(phrases.sentence(taken))
+      :withdraw(doubted) => model.lose(phrases.sentence(doubted))
+      :hand_over(note) => {
+        for sentence in model.held.filter(held => not note.lines.has(held)) { model.lose(sentence) }
+        for line in note.lines {
+          if line != "No." and not model.held.has(line) { model.held.push(line) }
+        }
+
+        expect game.gauges == before.gauges
+      }
+      :meet(given) => {
+        turn = game.lore.turns[before.turn()]
+        var effect = given.cost(turn.trouble, before.lore.handbook())
+          .plus(before.gauges.upkeep())
+          .plus(events.effect_of(turn.signs))
+        effect.goodwill += model.live_through(turn, 1900 + 2 * before.turn())
+        expect game.gauges == before.gauges.after(effect)
+      }
+      :drop(_) | :analyze(_) => {}
+    }
+
+    open = game.stakes.forecasts
+      .filter(forecast => forecast.outcome == :open)
+      .map(forecast => (phrases.sentence(forecast.theory), sign_year(forecast.due())))
+    expect open.sorted() == model.open.sorted()
+    expect game.stakes.held.map(phrases.sentence).sorted() == model.held.sorted()
+  }
+}
+
+// If this fails, a saved game with theories no longer replays as it was played.
+test "a hundred recorded centuries with theories replay as they were played" {
+  var record = "", outcomes = Set<Text>()
+  for number in 99..=9999 by 100 {
+    game = replay(number, theorizing_century(number))
+    Gauges { water, money, goodwill, people } = game.gauges
+    record.add("{water} {money} {goodwill} {people}\n")
+    for forecast in game.stakes.forecasts {
+      record.add("{phrases.sentence(forecast.theory)} {forecast.made} {forecast.outcome.name}\n")
+      outcomes.add(forecast.outcome.name)
+    }
+  }
+
+  expect outcomes.size == 3 and not outcomes.has("open")
+  expect fingerprint(record) == "f9fd4a048e207176"
 }

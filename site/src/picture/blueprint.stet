@@ -1,8 +1,7 @@
 // The true plumbing, as the lost drawings would have shown it.
 import icons { Icon }
-import ../calendar { deed_year, first_turn_of, keeper_count }
+import ../calendar { deed_year, first_turn_of, keeper_count, years_for }
 import ../century { Dig }
-import ../epilogue { years_for }
 import ../events { Deed, Sign }
 import ../phrases { capitalized }
 import ../plumbing { Plumbing }
