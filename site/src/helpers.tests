@@ -158,5 +158,13 @@ pub fn choose(tab: BrowserTab, deed: Deed) {
   wait(1s)
 }
 
+// Picks a theory's parts, without taking it up.
+pub fn put_together(tab: BrowserTab, wanted: Theory) {
+  if not tab.is_visible("Take it up") { tab.click("Put one together") }
+  tab.type("Deed", wanted.deed.name)
+  tab.type("Sign", wanted.sign.name)
+  tab.type("Delay", "{2 * wanted.delay + 1} years")
+}
+
 // The figures for water, money, goodwill and the town.
 pub fn readings(tab: BrowserTab) -> List<Text> { tab.texts(css(".gauges dd")) }

@@ -6,6 +6,7 @@ import ./customs { Custom, confidence, stage_at }
 import ./events { Sign, Turn }
 import ./phrases { listed, rule }
 import ./stories { staff_name }
+import ./theories { Forecast }
 
 pub data Entry { key turn: Int, deeds: Text, signs: List<Sign> }
 
@@ -34,6 +35,12 @@ pub fn finding(game: Century) -> Text? {
       "Analyst: whatever brought {noun} in {sign_year(sample.turn)} was done in {deed_year(caused)}."
     }
   }
+}
+
+// A forecast that came with the note isn't among these. It's first heard of when it's settled.
+pub fn open_forecasts(game: Century) -> List<Forecast> {
+  game.stakes.forecasts
+    .filter(forecast => forecast.outcome == :open and forecast.made >= first_turn_of(game.keeper()))
 }
 
 // The term's finding and deeds, each as a line that could go in the note.

@@ -8,6 +8,7 @@ import ./draft
 import ./editions { Edition, latest_edition }
 import ./events { Deed, Sign }
 import ./orders { Orders }
+import ./theories { Theory }
 
 pub const most_works = 9999
 
@@ -122,6 +123,9 @@ pub action meet(response: Deed) {
 }
 
 pub fn analyze(sign: Sign) { _ = play(:analyze(sign)) }
+
+pub fn take_up(theory: Theory) { _ = play(:take_up(theory)) }
+pub fn withdraw(theory: Theory) { _ = play(:withdraw(theory)) }
 
 // The note isn't left if another tab has rewritten it since it was shown.
 pub fn hand_over() {

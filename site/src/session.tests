@@ -204,6 +204,7 @@ const writers: List<(Int?, List<Text>)> = [
   (3, [css("#custom-lunch .preserve")]),
   (3, [css("#custom-pumps .preserve")]),
   (3, ["Rub out line 1"]),
+  (3, ["Put one together", "Take it up"]),
   (5, ["Always clamp the leak."]),
   (5, ["Never drive the pumps."]),
   (60, ["Keep another works", "Erase it"]),

@@ -6,6 +6,7 @@ import ./handover { Handover, Jottings }
 import ./letter { Arrival, Letter }
 import ./logbook { Logbook }
 import ./masthead { Masthead }
+import ./notebook { Notebook }
 import ./report { Report }
 import ./trouble { TroubleCard }
 
@@ -45,6 +46,7 @@ pub view Office() {
           <h2 class="caption">"The note you found"</h2>
           <Letter note={@note} keeper={@keeper}/>
         </section>
+        if session.game.lore.edition.has_theories() { <Notebook/> }
         <Logbook game={session.game}/>
       </div>
     </main>

@@ -1,8 +1,10 @@
-import test_tabs { BrowserTab, css }
+import test_tabs { BrowserTab, css, wait }
 import ../century { Century, Move }
 import ../events { Deed, Turn }
 import ../gauges { Gauges }
-import ../helpers { busy_century, choose, meet, open_game, readings, saved_moves }
+import ../helpers {
+  busy_century, choose, meet, open_game, put_together, readings, saved_moves, theorizing_century,
+}
 import ../journal
 import ../phrases
 import ../plumbing { Plumbing }
@@ -73,7 +75,14 @@ fn make_by_hand(tab: BrowserTab, move: Move) {
       expect tab.texts(css("dialog .letter li")) == note.lines
       tab.click("Take the keys")
     }
-    :take_up(_) | :withdraw(_) => panic("the page has no control for theories")
+    :take_up(theory) => {
+      put_together(tab, theory)
+      tab.click("Take it up")
+    }
+    :withdraw(theory) => {
+      tab.click("Withdraw “{phrases.sentence(theory)}”")
+      wait(1s)
+    }
   }
 }
 
@@ -112,10 +121,26 @@ fn expect_report(tab: BrowserTab, game: Century) {
   expect tab.texts(css(".logbook .finding")).first() == journal.finding(game)
 }
 
+// Each theory that's held, and then the years of the forecasts that this keeper awaits from it.
+fn expect_notebook(tab: BrowserTab, game: Century) {
+  var entries = List<Text>()
+  for theory in game.stakes.held {
+    entries.push(phrases.sentence(theory))
+    years = game.stakes.forecasts
+      .filter(
+        made => made.theory == theory and made.outcome == :open and made.made / 5 == game.keeper()
+      )
+      .map(made => "{1901 + 2 * made.due()}")
+    if not years.is_empty() { entries.push("Forecast for {phrases.listed(years)}") }
+  }
+
+  expect tab.texts(css(".theory, .awaited")) == entries
+}
+
 test "every kind of move is saved as it was given, and the page then shows what the rules say" {
   set_time_limit(120s)
-  number = each(101, 9999)
-  moves = busy_century(number)
+  (number, has_theories) = each((101, false), (9999, false), (2, true))
+  moves = if has_theories { theorizing_century(number) } else { busy_century(number) }
   tab = open_game([], number: number)
   var game = Century(number)
 
@@ -128,5 +153,6 @@ test "every kind of move is saved as it was given, and the page then shows what 
     expect tab.texts(css(".letter li")) == game.inherited_note().lines
     expect_handbook(tab, game)
     expect_report(tab, game)
+    expect_notebook(tab, game)
   }
 }
