@@ -58,7 +58,9 @@ test "each response shows its whole cost, and the customs that it defies" {
   expect tab.texts(css(".defies")) == ["Defies “Never drive the pumps.” (costs 1)"]
   tab.click("Turn the valve as well")
   expect tab.texts(css("#response-pumps .change")) == ["−3 money", "−5 goodwill"]
-  expect tab.texts(css("#response-well .defies")) == ["Defies “Do not touch the valve.” (costs 4)"]
+  expect tab.texts(css("#response-well .change")) == ["−1 water", "−6 goodwill"]
+  expect tab.texts(css(".shared .defies")) == ["Defies “Do not touch the valve.” (costs 4)"]
+  expect tab.texts(css(".response .defies")) == ["Defies “Never drive the pumps.” (costs 1)"]
   choose(tab, :pumps)
   expect readings(tab) == ["14", "6", "8", "4,900"]
 }

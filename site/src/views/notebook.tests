@@ -1,6 +1,5 @@
 import test_tabs { css, open_tab, wait }
 import ../century { Move }
-import ../editions { Edition }
 import ../helpers {
   choose, first_term, hand_over, meet, open_game, put_together, readings, saved_moves, take_up,
   theory,

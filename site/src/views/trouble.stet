@@ -1,17 +1,30 @@
 // The year's trouble, and the three ways to meet it.
 import icons { Icon }
 import ../calendar { deed_year, first_turn_of }
-import ../customs { Belief }
-import ../events { Deed, Trouble }
+import ../customs { Belief, Custom }
+import ../events { Deed, Trouble, Turn }
 import ../orders
 import ../phrases
 import ../session
 import ../stories
 import ./symbols { Changes, deed_icon }
 
+fn planned(trouble: Trouble, response: Deed) -> Turn {
+  session.orders_with(response).carried_out(trouble, session.game.lore.handbook())
+}
+
+fn defied_by(trouble: Trouble, response: Deed) -> List<Custom> {
+  orders.offended_by(planned(trouble, response), session.game.lore.handbook())
+}
+
+fn in_common<T: Equal + Copy>(lists: [List<T>]) -> List<T> {
+  lists[0].filter(item => lists.all(list => list.has(item)))
+}
+
 pub view TroubleCard(trouble: Trouble) {
   live keeper = session.game.keeper()
   live term = session.game.lore.turns[first_turn_of(@keeper)..].map(turn => turn.trouble)
+  live always_defied = in_common(trouble.responses().map(deed => defied_by(trouble, deed)))
 
   <section class="paper trouble" aria-label="This year’s trouble">
     <header>
@@ -28,10 +41,16 @@ pub view TroubleCard(trouble: Trouble) {
     </header>
     <p class="telling">{stories.telling(trouble, @keeper, @term.has(trouble))}</p>
     if session.on_trial is some(custom) { <Trial belief={custom.belief}/> }
+    if not @always_defied.is_empty() {
+      <p class="shared">
+        <small>"Whichever you choose:"</small>
+        <Defiances customs={@always_defied}/>
+      </p>
+    }
     <div class="responses" class.settling={session.meet.running}>
       // The position is the key, so that the focus stays put from one year to the next.
       for position, deed in trouble.responses() key position {
-        <Response trouble={trouble} deed={deed}/>
+        <Response trouble={trouble} deed={deed} always_defied={@always_defied}/>
       }
     </div>
   </section>
@@ -49,12 +68,10 @@ view Trial(belief: Belief) {
   </p>
 }
 
-// The figures are for the whole order, including the valve and any trial.
-view Response(trouble: Trouble, deed: Deed) {
-  live given = session.orders_with(deed)
-  live handbook = session.game.lore.handbook()
-  live cost = @given.cost(trouble, @handbook)
-  live offended = orders.offended_by(@given.carried_out(trouble, @handbook), @handbook)
+// The figures are for the whole order, including the valve and any trial. The words leave out
+// what has been said of all three responses.
+view Response(trouble: Trouble, deed: Deed, always_defied: [Custom]) {
+  live cost = session.orders_with(deed).cost(trouble, session.game.lore.handbook())
   live shortfall = session.game.gauges.shortfall(@cost.plus(session.game.gauges.upkeep()))
 
   <button class="plain response" id="response-{deed.name}" on.click={session.meet(deed)}>
@@ -63,13 +80,17 @@ view Response(trouble: Trouble, deed: Deed) {
       {phrases.capitalized(phrases.of_deed(deed).order)}
     </strong>
     <Changes effect={@cost}/>
-    for custom in @offended {
-      <small class="defies">
-        "Defies “{phrases.rule(custom.belief)}” (costs {custom.stage().price})"
-      </small>
-    }
+    <Defiances customs={defied_by(trouble, deed).filter(custom => not always_defied.has(custom))}/>
     if @shortfall > 0 {
       <small class="short">"You’re {@shortfall} short. The water pays."</small>
     }
   </button>
+}
+
+view Defiances(customs: [Custom]) {
+  for custom in customs {
+    <small class="defies">
+      "Defies “{phrases.rule(custom.belief)}” (costs {custom.stage().price})"
+    </small>
+  }
 }
