@@ -4,7 +4,8 @@
 .happening button { margin-left: auto }
 .welcome { color: var(--green) }
 .unwelcome { color: var(--red) }
-.gossip { font-size: 0.95rem; line-height: 1.3 }
+.gossip, .settlement { font-size: 0.95rem; line-height: 1.3 }
+.settlement { color: var(--blue-ink) }
 .finding { color: var(--blue-ink); font: 700 0.9rem var(--font-typed) }
 
 @media (max-width: 48rem) { .report { min-height: 5.5rem } }

@@ -2,11 +2,12 @@
 import icons { Icon }
 import ../calendar { sign_year }
 import ../events { Sign }
-import ../gauges { enough_water }
+import ../gauges { Effect, enough_water }
 import ../journal
 import ../phrases
 import ../session
 import ../stories
+import ../theories { Forecast }
 import ./symbols { Changes, sign_icon }
 
 pub view Report() {
@@ -18,6 +19,9 @@ pub view Report() {
         <h2 class="caption">"{sign_year(entry.turn)}: what happened next"</h2>
         for sign in entry.signs { <Happening sign={sign}/> }
         if entry.signs.is_empty() { <p class="happening">{stories.silence(entry.turn)}</p> }
+        for position, forecast in session.game.stakes.settled_in(entry.turn) key position {
+          <Settlement forecast={forecast}/>
+        }
         for remark in journal.gossip(session.game) { <p class="gossip">{remark}</p> }
       </div>
     } else {
@@ -54,4 +58,18 @@ view Happening(sign: Sign) {
       <p class="finding">{journal.finding(session.game) else ""}</p>
     }
   }
+}
+
+view Settlement(forecast: Forecast) {
+  <p class="settlement">
+    <b>
+      if forecast.outcome == :came_true {
+        "Forecast came true: "
+      } else {
+        "Forecast failed, theory given up: "
+      }
+    </b>
+    "“{phrases.sentence(forecast.theory)}” "
+    <Changes effect={Effect { goodwill: forecast.outcome.goodwill }}/>
+  </p>
 }

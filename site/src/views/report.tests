@@ -1,5 +1,5 @@
 import test_tabs { css }
-import ../helpers { choose, first_term, open_game }
+import ../helpers { choose, first_term, hand_over, meet, open_game, readings, take_up }
 
 with test_tabs
 
@@ -34,4 +34,34 @@ test "the analyst dates one sign, and won't come again" {
   choose(tab, :clamp)
   expect tab.is_visible("The tower filled to the brim.") and tab.count(css(".report button")) == 0
   expect tab.texts(css(".finding")) == [finding]
+}
+
+test "the news says how each forecast turned out, in its year alone" {
+  held = [take_up(:valve, :rust, 5), take_up(:bell, :rust, 5), take_up(:bell, :eels, 7)]
+  tab = open_game(held + first_term()[..2])
+  expect tab.count(css(".settlement")) == 0
+  choose(tab, :pumps)
+  expect readings(tab)[2] == "17"
+    and tab.texts(css(".settlement")) == [
+      "Forecast came true: “Turning the valve brings brown water after 5 years.” +2 goodwill",
+      "Forecast came true: “Ringing the works bell brings brown water after 5 years.” +2 goodwill",
+    ]
+
+  choose(tab, :ration)
+  expect readings(tab)[2] == "15"
+    and tab.texts(css(".settlement")) == [
+      "Forecast failed, theory given up: “Ringing the works bell brings eels after 7 years.” −2 goodwill",
+    ]
+
+  choose(tab, :clamp)
+  expect tab.count(css(".settlement")) == 0 and tab.count(css(".theory")) == 2
+}
+
+test "the successor hears of an inherited forecast when it's settled" {
+  line = "Clamping the leak brings the knocking after 5 years."
+  term = first_term()[..4] + [take_up(:clamp, :knocking, 5), meet(:clamp)]
+  tab = open_game(term + [hand_over([line, "b", "c"]), meet(:clamp)])
+  choose(tab, :well)
+  expect tab.texts(css(".settlement")) == ["Forecast came true: “{line}” +2 goodwill"]
+  expect readings(tab)[2] == "12"
 }

@@ -38,5 +38,6 @@ strong { display: flex; gap: 0.4rem; align-items: center; font-size: 1.05rem; li
 small { font-size: 0.82rem; line-height: 1.2 }
 .shared { display: flex; flex-wrap: wrap; gap: 0 0.7rem }
 .defies { color: var(--faded-ink); font-style: italic }
+.forecasts { color: var(--blue-ink); font-weight: 700 }
 .short { color: var(--red); font-weight: 700 }
 .trial { padding: 0.3rem 0.6rem; border-left: 3px solid var(--blue-ink); background: #e4e6e6; color: var(--blue-ink); font-size: 0.92rem }

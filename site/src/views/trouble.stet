@@ -1,12 +1,13 @@
 // The year's trouble, and the three ways to meet it.
 import icons { Icon }
-import ../calendar { deed_year, first_turn_of }
+import ../calendar { deed_year, first_turn_of, sign_year }
 import ../customs { Belief, Custom }
 import ../events { Deed, Trouble, Turn }
 import ../orders
 import ../phrases
 import ../session
 import ../stories
+import ../theories { Forecast }
 import ./symbols { Changes, deed_icon }
 
 fn planned(trouble: Trouble, response: Deed) -> Turn {
@@ -17,6 +18,10 @@ fn defied_by(trouble: Trouble, response: Deed) -> List<Custom> {
   orders.offended_by(planned(trouble, response), session.game.lore.handbook())
 }
 
+fn forecast_by(trouble: Trouble, response: Deed) -> List<Forecast> {
+  session.game.stakes.would_forecast(planned(trouble, response).deeds, session.game.turn())
+}
+
 fn in_common<T: Equal + Copy>(lists: [List<T>]) -> List<T> {
   lists[0].filter(item => lists.all(list => list.has(item)))
 }
@@ -25,6 +30,7 @@ pub view TroubleCard(trouble: Trouble) {
   live keeper = session.game.keeper()
   live term = session.game.lore.turns[first_turn_of(@keeper)..].map(turn => turn.trouble)
   live always_defied = in_common(trouble.responses().map(deed => defied_by(trouble, deed)))
+  live always_forecast = in_common(trouble.responses().map(deed => forecast_by(trouble, deed)))
 
   <section class="paper trouble" aria-label="This year’s trouble">
     <header>
@@ -41,16 +47,22 @@ pub view TroubleCard(trouble: Trouble) {
     </header>
     <p class="telling">{stories.telling(trouble, @keeper, @term.has(trouble))}</p>
     if session.on_trial is some(custom) { <Trial belief={custom.belief}/> }
-    if not @always_defied.is_empty() {
+    if not @always_defied.is_empty() or not @always_forecast.is_empty() {
       <p class="shared">
         <small>"Whichever you choose:"</small>
         <Defiances customs={@always_defied}/>
+        <Forecasts made={@always_forecast}/>
       </p>
     }
     <div class="responses" class.settling={session.meet.running}>
       // The position is the key, so that the focus stays put from one year to the next.
       for position, deed in trouble.responses() key position {
-        <Response trouble={trouble} deed={deed} always_defied={@always_defied}/>
+        <Response
+          trouble={trouble}
+          deed={deed}
+          always_defied={@always_defied}
+          always_forecast={@always_forecast}
+        />
       }
     </div>
   </section>
@@ -70,7 +82,7 @@ view Trial(belief: Belief) {
 
 // The figures are for the whole order, including the valve and any trial. The words leave out
 // what has been said of all three responses.
-view Response(trouble: Trouble, deed: Deed, always_defied: [Custom]) {
+view Response(trouble: Trouble, deed: Deed, always_defied: [Custom], always_forecast: [Forecast]) {
   live cost = session.orders_with(deed).cost(trouble, session.game.lore.handbook())
   live shortfall = session.game.gauges.shortfall(@cost.plus(session.game.gauges.upkeep()))
 
@@ -81,6 +93,7 @@ view Response(trouble: Trouble, deed: Deed, always_defied: [Custom]) {
     </strong>
     <Changes effect={@cost}/>
     <Defiances customs={defied_by(trouble, deed).filter(custom => not always_defied.has(custom))}/>
+    <Forecasts made={forecast_by(trouble, deed).filter(made => not always_forecast.has(made))}/>
     if @shortfall > 0 {
       <small class="short">"You’re {@shortfall} short. The water pays."</small>
     }
@@ -92,5 +105,15 @@ view Defiances(customs: [Custom]) {
     <small class="defies">
       "Defies “{phrases.rule(custom.belief)}” (costs {custom.stage().price})"
     </small>
+  }
+}
+
+view Forecasts(made: [Forecast]) {
+  live signs = made.map(forecast => {
+    "{phrases.of_sign(forecast.theory.sign).noun} in {sign_year(forecast.due())}"
+  })
+
+  if not made.is_empty() {
+    <small class="forecasts">"Forecasts {phrases.listed(@signs)}"</small>
   }
 }

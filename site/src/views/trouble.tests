@@ -1,11 +1,42 @@
 import test_tabs { css }
-import ../helpers { first_term, open_game }
+import ../helpers { choose, first_term, hand_over, open_game, take_up, whole_century }
 
 with test_tabs
 
 test "a defiance that only two responses share is said on each" {
-  tab = open_game(first_term() + [helpers.hand_over(["a", "b", "c"])])
+  tab = open_game(first_term() + [hand_over(["a", "b", "c"])])
   defiance = "Defies “Always clamp the leak.” (costs 1)"
   expect tab.texts(css(".response .defies")) == [defiance, defiance]
   expect tab.count(css(".shared")) == 0
+}
+
+test "an order shows what it would forecast, before it's given" {
+  tab = open_game([
+    take_up(:valve, :rust, 5), take_up(:valve, :brimming, 9), take_up(:bell, :eels, 7),
+  ])
+  expect tab.texts(css(".forecasts")) == ["Forecasts eels in 1907"]
+  tab.click("Turn the valve as well")
+  expect tab.texts(css(".shared .forecasts"))
+    == ["Forecasts brown water in 1905 and a full tower in 1909"]
+  expect tab.texts(css("#response-bell .forecasts")) == ["Forecasts eels in 1907"]
+  expect tab.count(css(".forecasts")) == 2
+}
+
+test "a trial shows what its staged deed would forecast" {
+  tab = open_game([take_up(:valve, :flood, 5)] + first_term()[..1])
+  expect tab.count(css(".forecasts")) == 0
+  tab.click(css("#custom-valve .test"))
+  expect tab.texts(css(".shared .forecasts")) == ["Forecasts the flood in 1907"]
+  choose(tab, :lunch)
+  expect tab.texts(css(".awaited")) == ["Forecast for 1905 and 1907"]
+}
+
+test "the valve forecasts 1999 in 1994, and nothing in 1996" {
+  tab = open_game(whole_century()[..56] + [take_up(:valve, :rust, 5)])
+  tab.click("Turn the valve as well")
+  expect tab.texts(css(".year, .forecasts")) == ["1994", "Forecasts brown water in 1999"]
+  tab.click(css(".response:first-child"))
+  tab.click("Turn the valve as well")
+  expect tab.texts(css(".year, .forecasts")) == ["1996"]
+    and tab.is_checked("Turn the valve as well")
 }
