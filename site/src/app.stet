@@ -23,7 +23,7 @@ claim never uses Plumbing.signs_from except [Ending]
 // Nor can the page ask either of them what would happen. It has only the moves that were made.
 claim never uses Century.play except [session.play, session.replayed]
 claim never uses Century.analyze except [Century.play]
-claim never uses Century.finding except [journal.finding]
+claim never uses Century.finding except [journal.finding, journal.fits_finding]
 
 view Page() {
   <div class="page light">

@@ -5,8 +5,9 @@ import ./century { Century }
 import ./customs { Custom, confidence, stage_at }
 import ./events { Sign, Turn }
 import ./phrases { listed, rule }
+import ./plumbing { Delay }
 import ./stories { staff_name }
-import ./theories { Forecast }
+import ./theories { Forecast, Theory }
 
 pub data Entry { key turn: Int, deeds: Text, signs: List<Sign> }
 
@@ -37,10 +38,35 @@ pub fn finding(game: Century) -> Text? {
   }
 }
 
+// Whether the analyst's finding leaves room for the theory. A sign has one law, so what she found
+// of one showing holds for the others.
+fn fits_finding(game: Century, theory: Theory) -> Bool {
+  match game.finding() {
+    some(:recurs(sample, _)) => sample.sign != theory.sign
+    some(:dated(sample, caused)) =>
+      sample.sign != theory.sign or sample.turn - caused == theory.delay
+    none => true
+  }
+}
+
+// The theories that would put a turn's sign down to one of this keeper's own deeds.
+pub fn explanations(game: Century, sign: Sign, turn: Int) -> List<Theory> {
+  if not game.lore.edition.has_theories() { return [] }
+
+  var offered = List<Theory>()
+  for earlier in first_turn_of(game.keeper())..game.turn() {
+    delay = Delay.of(turn - earlier) else continue
+    offered += game.lore.turns[earlier].deeds.map(deed => Theory { deed, sign, delay })
+  }
+
+  offered.filter(theory => fits_finding(game, theory))
+}
+
 // A forecast that came with the note isn't among these. It's first heard of when it's settled.
 pub fn open_forecasts(game: Century) -> List<Forecast> {
-  game.stakes.forecasts
-    .filter(forecast => forecast.outcome == :open and forecast.made >= first_turn_of(game.keeper()))
+  game.stakes.forecasts.filter(
+    forecast => forecast.outcome == :open and forecast.made >= first_turn_of(game.keeper())
+  )
 }
 
 // The term's finding and deeds, each as a line that could go in the note.

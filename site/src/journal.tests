@@ -1,6 +1,6 @@
 import ./century { Move, replay }
 import ./events { Deed }
-import ./helpers { first_term, hand_over, meet, works }
+import ./helpers { first_term, hand_over, meet, theory, with_valve, works }
 import ./notes { longest_line }
 import ./orders { Orders }
 
@@ -45,4 +45,31 @@ test "the logbook and the analyst's finding leave with their keeper" {
 test "the longest logbook entry fits on a line of the note" {
   lengths = Deed.all.map(deed => phrases.of_deed(deed).done.size).sorted().reversed()
   expect "In 1900 I turned the valve,  and .".size + lengths[0] + lengths[1] <= longest_line
+}
+
+test "a sign is explained only by this keeper's own deeds, staged ones included" {
+  second_term = first_term() + [hand_over(["a", "b", "c"]), meet(:relay), meet(:well)]
+  expect explanations(replay(works, second_term), :knocking, 6).is_empty()
+
+  trial = Move.meet(Orders { response: :lunch, trial: :valve })
+  game = replay(works, [with_valve(:bell), trial, meet(:pumps), meet(:ration)])
+  expect game.lore.turns[3].signs == [:rust]
+    and explanations(game, :rust, 3) == [
+      theory(:valve, :rust, 7), theory(:bell, :rust, 7), theory(:lunch, :rust, 5),
+      theory(:valve, :rust, 5),
+    ]
+}
+
+test "the analyst's delay narrows every showing of her sign, and of no other" {
+  var game = replay(works, [Deed.bell, :lunch, :pumps].map(with_valve))
+  expect game.play(:analyze(:rust)) and game.play(meet(:ration)) and game.play(meet(:clamp))
+  expect game.lore.turns[4].signs == [:rust, :brimming]
+  expect explanations(game, :rust, 4) == [theory(:valve, :rust, 5), theory(:pumps, :rust, 5)]
+  expect explanations(game, :brimming, 4).size == 6
+}
+
+test "a sign that keeps its own time is offered no theory, once the analyst has said so" {
+  var game = replay(works, helpers.whole_century()[..9])
+  expect game.lore.turns[7].signs.has(:eels) and explanations(game, :eels, 7).size == 1
+  expect game.play(:analyze(:eels)) and explanations(game, :eels, 7).is_empty()
 }

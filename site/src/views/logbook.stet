@@ -1,9 +1,11 @@
 // The present keeper's own record.
 import icons { Icon }
-import ../calendar { deed_year, sign_year }
+import ../calendar { deed_year, sign_year, years_for }
 import ../century { Century }
 import ../journal
 import ../phrases
+import ../session
+import ../theories { Theory }
 import ./symbols { sign_icon }
 
 pub view Logbook(game: Century) {
@@ -18,6 +20,7 @@ pub view Logbook(game: Century) {
             <span>
               <Icon name={sign_icon(sign)}/>{phrases.capitalized(phrases.of_sign(sign).noun)}
             </span>
+            <Offers offered={journal.explanations(game, sign, entry.turn)}/>
           </li>
         }
       }
@@ -29,4 +32,24 @@ pub view Logbook(game: Century) {
     }
     <p class="aside">"This book leaves when you do."</p>
   </section>
+}
+
+view Offers(offered: [Theory]) {
+  if not offered.is_empty() {
+    <div class="offers" role="group" aria-label="Theories that would explain it">
+      for theory in offered key phrases.sentence(theory) {
+        is_held = session.game.stakes.held.has(theory)
+        <button
+          class="plain offer"
+          class.held={is_held}
+          data-tip="Take up “{phrases.sentence(theory)}”"
+          disabled={not session.game.can_take_up(theory)}
+          on.click={session.take_up(theory)}
+        >
+          <Icon name={if is_held { icons.check } else { icons.lightbulb }}/>
+          "{phrases.capitalized(phrases.of_deed(theory.deed).doing)}, {years_for(theory.delay)} years"
+        </button>
+      }
+    </div>
+  }
 }

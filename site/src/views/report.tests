@@ -20,7 +20,7 @@ test "the logbook has each deed and sign in its own year" {
     "1901 Eels",
     "1902 I served a long lunch.",
     "1904 I drove the pumps.",
-    "1905 Brown water",
+    "1905 Brown water Turning the valve, 5 years Ringing the works bell, 5 years",
   ]
 }
 

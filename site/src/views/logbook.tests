@@ -1,0 +1,34 @@
+import test_tabs { BrowserTab, css }
+import ../helpers { first_term, open_game, saved_moves, take_up }
+
+with test_tabs
+
+fn offers(tab: BrowserTab) -> List<Text> { tab.texts(css(".logbook .sign span, .offer")) }
+
+test "each sign offers the theories that would explain it, and fewer once it has been examined" {
+  tab = open_game(first_term())
+  examined: List<Text> = [
+    "Eels",
+    "Brown water",
+    "Turning the valve, 5 years",
+    "Ringing the works bell, 5 years",
+    "A full tower",
+    "Turning the valve, 9 years",
+    "Ringing the works bell, 9 years",
+  ]
+  expect offers(tab) == examined + ["The long lunch, 7 years", "Driving the pumps, 5 years"]
+  tab.click("Ask the analyst about a full tower")
+  expect offers(tab) == examined
+}
+
+test "an offer is taken up with a click, while there's room" {
+  tab = open_game(first_term())
+  tab.click("The long lunch, 7 years")
+  expect saved_moves(tab).last() == take_up(:lunch, :brimming, 7)
+  expect tab.texts(css(".offer.held")) == ["The long lunch, 7 years"]
+  expect tab.count(css(".offer:disabled")) == 1
+
+  tab.click("Turning the valve, 5 years")
+  tab.click("Turning the valve, 9 years")
+  expect tab.count(css(".theory")) == 3 and tab.count(css(".offer:disabled")) == 6
+}
