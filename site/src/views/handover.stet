@@ -6,9 +6,10 @@ import ../draft
 import ../journal
 import ../lore { would_last }
 import ../notes { longest_line }
-import ../phrases { listed, rule }
+import ../phrases { listed, rule, sentence }
 import ../session
 import ../stories
+import ../theories { Theory }
 
 live is_last_keeper = session.game.keeper() + 1 == keeper_count
 
@@ -42,6 +43,7 @@ pub view Handover() {
         "Leave the note"
       </button>
     </div>
+    <Suggestions title="Your theories" lines={session.game.stakes.held.map(sentence)}/>
     <Suggestions
       title="The staff’s customs"
       lines={session.game.lore.handbook().map(custom => rule(custom.belief))}
@@ -87,6 +89,8 @@ view Consequences() {
   live lost = session.game.lore.handbook()
     .filter(custom => not would_last(custom, @written, session.game.keeper() + 1))
     .map(custom => "“{rule(custom.belief)}”")
+  live handed_down = notes.handed_down(draft.lines, session.game.lore.edition)
+  live left_out = session.game.stakes.held.filter(theory => not @handed_down.has(theory))
 
   <div class="aside consequences">
     if draft.blank_count > 0 {
@@ -106,7 +110,20 @@ view Consequences() {
       </p>
     }
     if not @lost.is_empty() { <p>"Forgotten unless you write it down: {listed(@lost)}"</p> }
+    <Theories fate="will be handed down" theories={@handed_down}/>
+    <Theories fate="will be lost" theories={@left_out}/>
   </div>
+}
+
+view Theories(fate: Str, theories: [Theory]) {
+  live quoted = theories.map(theory => "“{sentence(theory)}”")
+
+  if not theories.is_empty() {
+    <p class="bequest">
+      <b>"{theories.size.with_noun("theory", "theories")} {fate}: "</b>
+      {listed(@quoted)}
+    </p>
+  }
 }
 
 view Suggestions(title: Str, lines: [Text]) {

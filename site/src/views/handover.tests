@@ -1,7 +1,7 @@
 import test_tabs { BrowserTab, css }
 import ../editions { Edition }
 import ../events { Deed }
-import ../helpers { choose, first_term, hand_over, meet, open_game, readings, saved_moves }
+import ../helpers { choose, first_term, hand_over, meet, open_game, readings, saved_moves, take_up }
 
 with test_tabs
 
@@ -245,4 +245,37 @@ test "Preserve rubs out just the lines that state its custom in this century" {
   write_note(tab, ["Never turn the valve.", "Always turn the valve.", "Do not touch the valve."])
   tab.click(css("#custom-valve .preserve"))
   expect draft_lines(tab) == left
+}
+
+const knocking = "Clamping the leak brings the knocking after 5 years."
+
+test "the desk offers the keeper's theories, and says which will be handed down and which lost" {
+  eels = "Making ice brings eels after 9 years."
+  tab = open_game(first_term() + [take_up(:clamp, :knocking, 5)])
+  expect tab.texts(css(".bequest")) == ["1 theory will be lost: “{knocking}”"]
+  tab.type("Line 1", eels)
+  expect tab.texts(css(".bequest"))
+    == ["1 theory will be handed down: “{eels}”", "1 theory will be lost: “{knocking}”"]
+
+  tab.click(css(".suggestions button", text: knocking))
+  tab.type("Line 3", knocking)
+  expect draft_lines(tab) == [eels, knocking, knocking]
+  expect tab.texts(css(".bequest")) == ["2 theories will be handed down: “{eels}” and “{knocking}”"]
+  tab.click("Leave the note")
+  tab.click("Take the keys")
+  expect tab.texts(css(".theory")) == [eels, knocking] and readings(tab)[2] == "13"
+}
+
+test "a theory that's typed by hand is handed down only if it's the whole line" {
+  (line, fate, held): (Text, Text, List<Text>) = each(
+    ("clamping the leak  brings the knocking after 5 years!", "handed down", [knocking]),
+    ("I think clamping the leak  brings the knocking after 5 years!", "lost", []),
+  )
+  tab = open_game(first_term()[..4] + [take_up(:clamp, :knocking, 5)] + first_term()[4..])
+  write_note(tab, [line, "b", "c"])
+  expect tab.texts(css(".bequest")) == ["1 theory will be {fate}: “{knocking}”"]
+  tab.click("Leave the note")
+  tab.click("Take the keys")
+  expect tab.texts(css(".theory, .awaited")) == held and readings(tab)[2] == "13"
+  expect saved_moves(tab).last() == hand_over([line, "b", "c"])
 }
