@@ -13,7 +13,7 @@ import ./lore { Lore, after_handover, has_watched, keeps_history }
 import ./notes { Note }
 import ./orders { Orders, is_as_ordered, penalty }
 import ./plumbing { Law, Plumbing, is_due }
-import ./theories { Stakes, Theory, payout }
+import ./theories { Forecast, Stakes, Theory, payout }
 
 // The staff are this much warmer to a new keeper for each of their customs that the note preserves.
 pub const thanks_for_a_line = 2
@@ -82,6 +82,7 @@ pub type Dig {
   pub readonly lore: Lore,
   pub readonly notes: List<Note>,
   pub readonly gauges: Gauges,
+  pub readonly forecasts: List<Forecast>,
 }
   claim obeys(@lore.turns, @plumbing)
 
@@ -137,10 +138,11 @@ pub fn Century.dig_up(self) -> Dig? {
       and dig.lore == @lore
       and dig.notes == @notes
       and dig.gauges == @gauges
+      and dig.forecasts == @stakes.forecasts
   }
 
   if @phase() != :ended { return none }
-  Dig { plumbing: @plumbing, lore: @lore, notes: @notes, gauges: @gauges }
+  Dig { plumbing: @plumbing, lore: @lore, notes: @notes, gauges: @gauges, forecasts: @stakes.forecasts }
 }
 
 // A turn costs its response, any trial's fee and each custom that it defies, and brings the

@@ -68,6 +68,26 @@ pub fn law_row(dig: Dig, sign: Sign) -> LawRow {
   }
 }
 
+pub fn pipes_proved(dig: Dig) -> Text {
+  match Sign.all.count(sign => reckoning.is_proved(dig, sign)) {
+    0 => "The keepers proved none of the six pipes."
+    proved => "The keepers proved {proved} of the six pipes."
+  }
+}
+
+pub data TheoryRow { theory: Text, keeper: Text, came_true: Int, failed: Int, verdict: Text }
+pub TheoryRow is fields.Fields
+
+pub fn theory_rows(dig: Dig) -> List<TheoryRow> {
+  reckoning.records(dig).map(record => TheoryRow {
+    theory: phrases.sentence(record.theory),
+    keeper: keeper_name(record.keeper),
+    came_true: record.came_true,
+    failed: record.failed,
+    verdict: reckoning.truth_of(record.theory, dig.plumbing).label,
+  })
+}
+
 pub fn origin(custom: Custom) -> Text {
   belief = custom.belief
   "In {sign_year(custom.born)}, {staff_name(custom.witness)} decided that {doing(belief.deed)} "

@@ -1,8 +1,11 @@
-// The ending's comparison of what the staff believed with what the pipes really did.
+// The ending's comparison of what the staff and the keepers believed with what the pipes really
+// did.
+import ./calendar { keeper_at }
 import ./century { Dig }
 import ./customs { Belief, Custom }
-import ./events { Deed }
+import ./events { Deed, Sign }
 import ./plumbing { Plumbing }
+import ./theories { Theory }
 
 pub table Verdict | label: Str {
   lucky           | "True, by luck"
@@ -65,4 +68,50 @@ pub fn heirs(dig: Dig, custom: Custom) -> List<Int> {
 // The custom that the ending opens on: the one with the longest ancestry, and then the surest.
 pub fn most_notable(customs: [Custom]) -> Size? {
   customs.max_by(custom => (lineage(customs, custom.id).size, custom.confirmations))?.id
+}
+
+pub table Truth | label: Str {
+  right         | "Right"
+  mistimed      | "Right but for the delay"
+  wrong         | "Wrong"
+}
+
+pub fn truth_of(theory: Theory, plumbing: Plumbing) -> Truth {
+  match plumbing.law(theory.sign) {
+    :pipe(cause, delay) if cause == theory.deed => if delay == theory.delay {
+      :right
+    } else {
+      :mistimed
+    }
+    else => :wrong
+  }
+}
+
+// How a theory did over the whole century. `keeper` is the first who forecast by it.
+pub data Record { theory: Theory, keeper: Int, came_true: Int, failed: Int }
+
+// One for each theory that ever made a forecast, in the order that they first did.
+pub fn records(dig: Dig) -> List<Record> {
+  var found = List<Record>()
+  for first in dig.forecasts {
+    if found.any(record => record.theory == first.theory) { continue }
+    own = dig.forecasts.filter(forecast => forecast.theory == first.theory)
+    found.push(Record {
+      theory: first.theory,
+      keeper: keeper_at(first.made),
+      came_true: own.count(forecast => forecast.outcome == :came_true),
+      failed: own.count(forecast => forecast.outcome == :failed),
+    })
+  }
+
+  found
+}
+
+// Whether the sign's pipe had its right theory, and a forecast by that came true.
+pub fn is_proved(dig: Dig, sign: Sign) -> Bool {
+  dig.forecasts.any(forecast => {
+    forecast.theory.sign == sign
+      and forecast.outcome == :came_true
+      and truth_of(forecast.theory, dig.plumbing) == :right
+  })
 }

@@ -2,7 +2,9 @@ import ./century { Century, Move, dig_after }
 import ./customs { Link }
 import ./events { Sign }
 import ./phrases
-import ./helpers { busy_century, first_term, hand_over, whole_century, works }
+import ./helpers {
+  busy_century, first_term, hand_over, take_up, theory, with_valve, whole_century, works,
+}
 
 fn verdict_on(deed: Deed, link: Link, sign: Sign) -> Verdict {
   verdict(Belief { deed, link, sign }, Plumbing(works))
@@ -66,4 +68,31 @@ test "a custom's heirs are the keepers who arrived to find it in both the handbo
         == arrivals.filter(((id, _)) => id == custom.id).map(((_, keeper)) => keeper)
     }
   }
+}
+
+test "a theory is judged by its sign's law" {
+  expect truth_of(theory(:valve, :brimming, 9), Plumbing(works)) == :right
+  expect truth_of(theory(:valve, :rust, 9), Plumbing(works)) == :mistimed
+  expect truth_of(theory(:valve, :flood, 9), Plumbing(works)) == :wrong
+  expect truth_of(theory(:valve, :eels, 7), Plumbing(works)) == :wrong
+}
+
+test "a theory has one record, under the first keeper who forecast by it, whoever first held it" {
+  note = hand_over(["Turning the valve brings brown water after 5 years.", "b", "c"])
+  second_term = [Deed.clamp, :well, :relay, :lunch, :ice].map(with_valve)
+  moves = first_term() + [take_up(:valve, :rust, 5), note] + second_term + [note]
+  dig = dig_after(moves + whole_century()[12..14])
+  expect records(dig)
+    == [Record { theory: theory(:valve, :rust, 5), keeper: 1, came_true: 5, failed: 0 }]
+}
+
+test "a right theory whose only forecast lapsed has a record, but proves nothing" {
+  brown = theory(:valve, :rust, 5)
+  dig = dig_after([Move.take_up(brown), with_valve(:bell), :withdraw(brown)] + first_term()[1..])
+  expect records(dig) == [Record { theory: brown, keeper: 0, came_true: 0, failed: 0 }]
+  expect not is_proved(dig, :rust)
+}
+
+test "a wrong theory that came true proves nothing" {
+  expect not is_proved(dig_after([take_up(:bell, :rust, 5)] + first_term()), :rust)
 }

@@ -15,6 +15,8 @@ text { fill: currentColor; font-size: 15px }
 .outlet.welcome { color: #8ff0dc }
 .sign { font-weight: 700 }
 .timing { fill: #cfe0f5; font-size: 12.5px }
+.seal { fill: #ffd23d; stroke: #020c1c; stroke-width: 2 }
+.seal path { fill: none; stroke-width: 2.5 }
 .siphon { font-style: italic }
 .casing, .wall, .bore { fill: none; stroke-linejoin: round }
 .casing { stroke: #020c1c; stroke-width: 11 }

@@ -5,6 +5,7 @@ import ../century { Dig }
 import ../events { Deed, Sign }
 import ../phrases { capitalized }
 import ../plumbing { Plumbing }
+import ../reckoning
 import ../views/symbols { deed_icon, sign_icon }
 import ./sheet { deed_y, left, right, sign_x, sign_y, year_x }
 
@@ -23,7 +24,7 @@ pub view Blueprint(dig: Dig) {
   for deed in Deed.all {
     <Inlet deed={deed} is_live={not dig.plumbing.signs_from(deed).is_empty()}/>
   }
-  for sign in Sign.all { <Outlet plumbing={dig.plumbing} sign={sign}/> }
+  for sign in Sign.all { <Outlet plumbing={dig.plumbing} sign={sign} is_proved={reckoning.is_proved(dig, sign)}/> }
   for turn, past in dig.lore.turns key turn {
     for deed in past.deeds {
       <circle class="done {deed.name}" cx={year_x(deed_year(turn))} cy={deed_y(deed)} r="3.5"/>
@@ -43,7 +44,7 @@ view Inlet(deed: Deed, is_live: Bool) {
   </g>
 }
 
-view Outlet(plumbing: Plumbing, sign: Sign) {
+view Outlet(plumbing: Plumbing, sign: Sign, is_proved: Bool) {
   live y = sign_y(plumbing, sign)
 
   <g class="outlet" class.welcome={sign.is_welcome} id="outlet-{sign.name}">
@@ -62,6 +63,12 @@ view Outlet(plumbing: Plumbing, sign: Sign) {
       <Icon name={sign_icon(sign)} width="20" height="20"/>
     </g>
     <text class="sign" x={sign_x + 20} y={@y - 1}>{capitalized(phrases.of_sign(sign).noun)}</text>
+    if is_proved {
+      <g class="seal" transform="translate({sheet.width - 20} {@y})">
+        <circle r="11"/>
+        <path d="M-5 0l3.5 4 6.5-8"/>
+      </g>
+    }
   </g>
 }
 

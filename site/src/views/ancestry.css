@@ -15,6 +15,7 @@ input { width: 7rem }
 .really::before { border-top: 3px solid #0a5fd0 }
 .legend .written::before { width: 9px; height: 13px; border: 2px solid var(--blue-ink); background: #fff }
 .legend .done::before { width: 8px; height: 8px; border: 1px solid; border-radius: 50%; background: #fff }
+.legend .sealed::before { content: "✓"; height: 1.1rem; border: 1px solid; border-radius: 50%; background: #ffd23d; font: 700 0.7rem/1rem sans-serif; text-align: center }
 
 .stories > .story { gap: 0.4rem; min-height: 19.5rem; font-size: 0.97rem; line-height: 1.3 }
 .story h2 { font-size: 1.2rem }

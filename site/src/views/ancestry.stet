@@ -34,7 +34,7 @@ pub view Ancestry(dig: Dig) {
       </Zoomable>
       <div class="key">
         <label>"Tracing paper" <input type="range" min="0" max="100" value={edit @ink}/></label>
-        <Legend/>
+        <Legend has_seals={dig.lore.edition.has_theories()}/>
       </div>
     </section>
     <div class="stories">
@@ -44,7 +44,7 @@ pub view Ancestry(dig: Dig) {
   </div>
 }
 
-view Legend() {
+view Legend(has_seals: Bool) {
   <ul class="bare legend">
     <li class="life">"A custom’s life"</li>
     <li class="descent">"Its descent"</li>
@@ -52,6 +52,7 @@ view Legend() {
     <li class="believed">"What they believed"</li>
     <li class="really">"The real cause"</li>
     <li class="done">"A deed done"</li>
+    if has_seals { <li class="sealed">"A pipe proved"</li> }
   </ul>
 }
 

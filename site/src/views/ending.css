@@ -11,5 +11,5 @@ h2 { font-size: 1.3rem }
 .notes :global(.letter:nth-child(3n + 2)) { rotate: 1deg }
 footer { display: flex; flex-wrap: wrap; gap: 0.75rem; justify-content: center; margin-top: 1rem }
 
-.laws :global(:is(div, table, tr, th, td)) { background: none }
-.laws :global(td) { white-space: normal }
+:is(.laws, .theories) :global(:is(div, table, tr, th, td)) { background: none }
+:is(.laws, .theories) :global(td) { white-space: normal }

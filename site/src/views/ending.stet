@@ -26,10 +26,12 @@ pub view Ending(dig: Dig, works: WorksNumber) {
         "{epilogue.valve_record(dig)} The staff invented {@customs.size.with_noun("custom", "customs")}, "
         "and held to {dig.lore.handbook().size} at the end. You leave "
         "{epilogue.town_name(dig.gauges.people)} of {dig.gauges.people.with_commas()} people."
+        if dig.lore.edition.has_theories() { " {epilogue.pipes_proved(dig)}" }
       </p>
     </header>
     <Ancestry dig={dig}/>
     <Laws dig={dig}/>
+    if dig.lore.edition.has_theories() { <Theories dig={dig}/> }
     <section class="notes" aria-label="The notes">
       <h2>"All that was ever handed down"</h2>
       <div>
@@ -83,5 +85,26 @@ view Laws(dig: Dig) {
   <section class="paper laws">
     <h2>"The seven laws, unchanged since 1900"</h2>
     <data_table.Table table={@table} label="The laws of the plumbing"/>
+  </section>
+}
+
+view Theories(dig: Dig) {
+  live columns = [
+    data_table.column("theory", "Theory", sortable: false),
+    data_table.column("keeper", "First forecast by", sortable: false, width: 190),
+    data_table.column("came_true", "Came true", width: 130, numeric: true),
+    data_table.column("failed", "Failed", width: 110, numeric: true),
+    data_table.column("verdict", "Verdict", width: 220),
+  ]
+  live rows = epilogue.theory_rows(dig)
+  live table = data_table.table(@rows, row => row.theory, @columns, is_paged: false)
+
+  <section class="paper theories">
+    <h2>"The keepers’ own theories"</h2>
+    if @rows.is_empty() {
+      <p>"No keeper ever made a forecast."</p>
+    } else {
+      <data_table.Table table={@table} label="The keepers’ theories"/>
+    }
   </section>
 }

@@ -1,5 +1,7 @@
 import test_tabs { css, open_tab }
-import ../helpers { choose, meet, open_game, readings, save_of, saved_moves, whole_century }
+import ../helpers {
+  choose, meet, open_game, readings, save_of, saved_moves, take_up, whole_century,
+}
 import ../notes
 import ../orders { Orders }
 
@@ -12,7 +14,7 @@ test "the last note ends the century, and the ending tells what the valve did" {
   expect tab.texts(css("h1"))
     == ["The valve brings brown water after 5 years and a full tower after 9 years."]
   expect tab.texts(css(".summary")) == [
-    "In a hundred years, it was turned once. The staff invented 19 customs, and held to 6 at the end. You leave a backwater of 4,150 people.",
+    "In a hundred years, it was turned once. The staff invented 19 customs, and held to 6 at the end. You leave a backwater of 4,150 people. The keepers proved none of the six pipes.",
   ]
   expect tab.count(css(".letter")) == 11 and tab.texts(css(".letter li")).last() == "Last words 3"
   expect tab.texts(css("figcaption")).last() == "Robin Ash, 2000"
@@ -110,4 +112,25 @@ test "the summary counts every turn of the valve" {
   var moves = whole_century()
   moves[57] = :meet(Orders { response: :bell, turns_valve: true })
   expect open_game(moves).has_text(css(".summary"), "it was turned twice")
+}
+
+test "the ending judges each theory that made a forecast, and marks the pipes that were proved" {
+  held = [take_up(:valve, :rust, 5), take_up(:bell, :rust, 5), take_up(:valve, :brimming, 7)]
+  tab = open_game(held + whole_century())
+  expect tab.texts(css(".theories tbody td, .theories tbody th"))
+      .chunks(5)
+      .map(row => row.join(" | "))
+    == [
+      "Turning the valve brings brown water after 5 years. | Ezra Tull | 1 | 0 | Right",
+      "Ringing the works bell brings brown water after 5 years. | Ezra Tull | 1 | 0 | Wrong",
+      "Turning the valve brings a full tower after 7 years. | Ezra Tull | 0 | 1 | Right but for the delay",
+    ]
+  expect tab.has_text(css(".summary"), "The keepers proved 1 of the six pipes.")
+  expect tab.count(css(".seal")) == 1 and tab.count(css("#outlet-rust .seal")) == 1
+  expect tab.is_visible("A pipe proved")
+}
+
+test "a theory that never made a forecast isn't listed" {
+  tab = open_game([take_up(:books, :flood, 9)] + whole_century())
+  expect tab.is_visible("No keeper ever made a forecast.") and tab.count(css(".seal")) == 0
 }
