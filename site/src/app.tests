@@ -1,4 +1,4 @@
-import test_tabs { css, open_tab, wait }
+import test_tabs { BrowserTab, css, open_tab, wait }
 import ./editions { Edition }
 import ./events { Deed }
 import ./helpers {
@@ -156,6 +156,46 @@ test "the rules give the wordings that this century takes" {
   }
 
   expect tab.has_text(css("dialog"), "the handbook’s own words") == (edition is :first | :second)
+}
+
+test "the rules explain theories" {
+  tab = open_game([])
+  tab.click("How it works")
+  for part in [
+    "Hold up to 3",
+    "you earn 2 goodwill",
+    "it costs 2",
+    "the whole line",
+    "A pipe is proved",
+  ] {
+    expect tab.has_text(css("dialog"), part)
+  }
+}
+
+fn speaks_of_theories(tab: BrowserTab) -> Bool {
+  ["theor", "forecast", "proved"].any(word => tab.has_text(css("body"), word))
+    or tab.count(css(".offer, .notebook, .seal")) > 0
+}
+
+test "a century that was begun before theories has none anywhere" {
+  set_time_limit(120s)
+  edition = Edition.all[each(0..Edition.all.size)]
+  is_new = edition == :fourth
+  lines: List<Text> = ["Turning the valve brings brown water after 5 years.", "b", "c"]
+  tab = open_game(first_term(), edition: edition)
+  for position, line in lines { tab.type("Line {position + 1}", line) }
+  expect speaks_of_theories(tab) == is_new
+  tab.click("Leave the note")
+  tab.click("Take the keys")
+  tab.click("Turn the valve as well")
+  expect tab.count(css(".theory")) == Int(is_new) and tab.is_visible("Put one together") == is_new
+  tab.click("How it works")
+  expect speaks_of_theories(tab) == is_new
+
+  var moves = whole_century()
+  moves[5] = hand_over(lines)
+  tab.store(:local, "century", save_of(moves, edition: edition))
+  expect tab.count(css(".ending")) == 1 and speaks_of_theories(tab) == is_new
 }
 
 test "starting over asks first, and leaves nothing of the old game" {

@@ -5,6 +5,7 @@ import ../customs { Stage, least_confidence }
 import ../gauges { enough_water }
 import ../orders { trial_fee }
 import ../session
+import ../theories { most_theories, stake }
 
 pub view Help() {
   var is_open = false
@@ -18,6 +19,7 @@ pub view Help() {
       <div class="rules">
         <h2 tabindex="-1" autofocus>"How it works"</h2>
         <Rules/>
+        if session.game.lore.edition.has_theories() { <TheoryRules/> }
         <button class="primary" on.click={@is_open = false}>"Back to the works"</button>
       </div>
     </dialog.Dialog>
@@ -73,5 +75,33 @@ view Rules() {
       "In this century it takes the handbook’s own words and spacing, though capitals and a final "
       "stop or “!” make no difference."
     }
+  </p>
+}
+
+view TheoryRules() {
+  <p>
+    <b>"You can have theories of your own. "</b>
+    "One names a deed, a sign and a delay: “Turning the valve brings brown water after 5 years.” Hold "
+    "up to {most_theories}, and take them up or withdraw them for nothing until you leave your note. "
+    "Put one together from its parts, or pick one that a sign in your logbook offers. The analyst’s "
+    "finding narrows those down. The staff take no notice."
+  </p>
+  <p>
+    <b>"A theory makes forecasts. "</b>
+    "Do its deed while you hold it, even for a trial, and you’ve forecast its sign, unless that’s "
+    "after 1999. If the sign shows in that year, whatever caused it, you earn {stake} goodwill. If "
+    "not, it costs {stake}, and the theory is given up. One that’s withdrawn or given up loses its "
+    "open forecasts for good."
+  </p>
+  <p>
+    <b>"Only the note hands a theory down. "</b>
+    "Your successor holds just those that it states, whether or not you held them. The sentence has "
+    "to be the whole line, as a rule does, and earns no goodwill. Its open forecasts go on, unseen "
+    "until they’re settled, and the rest lapse at no cost."
+  </p>
+  <p>
+    <b>"The diggers judge. "</b>
+    "In 2000, each theory that made a forecast is found right, right but for the delay, or wrong. A "
+    "pipe is proved if its right theory had a forecast come true."
   </p>
 }
