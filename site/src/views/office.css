@@ -9,6 +9,13 @@ main { display: grid; grid-template: "papers desk handbook" / 16.5rem minmax(0, 
 .papers { grid-area: papers }
 .rules { grid-area: handbook }
 
+/* When the words need more room than the window has, the picture gives up its own. Only when
+   it has none left does the news scroll. */
+.stage { display: flex; flex-direction: column; gap: 0.75rem; max-height: max(100dvh - 4.75rem, 40rem) }
+.stage > :global(.report) { overflow-y: auto }
+.window { flex-shrink: 100000; min-height: 4rem; aspect-ratio: 800 / 380 }
+.window :global(.scene) { width: auto; max-width: 100%; height: 100%; margin: auto }
+
 @media (max-width: 72rem) {
   main { grid-template: "desk handbook" auto "papers handbook" 1fr / minmax(0, 1fr) 18rem }
   .papers { grid-template-columns: repeat(auto-fit, minmax(15rem, 1fr)) }
@@ -16,5 +23,6 @@ main { display: grid; grid-template: "papers desk handbook" / 16.5rem minmax(0, 
 
 @media (max-width: 48rem) {
   .office { padding-inline: 0.6rem }
+  .stage { max-height: none }
   main { grid-template: "desk" "handbook" "papers" / minmax(0, 1fr) }
 }

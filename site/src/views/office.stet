@@ -27,18 +27,18 @@ pub view Office() {
     <Masthead game={session.game}/>
     <main>
       <div class="desk" id="desk" tabindex="-1">
-        <Scene
-          game={session.game}
-          is_turning={session.is_valve_turning}
-          on.grip={session.toggle_valve()}
-        />
-        <Report/>
-        if session.game.phase() is :trouble(trouble) {
-          <TroubleCard trouble={trouble}/>
-          <Jottings/>
-        } else {
-          <Handover/>
-        }
+        <div class="stage">
+          <div class="window">
+            <Scene
+              game={session.game}
+              is_turning={session.is_valve_turning}
+              on.grip={session.toggle_valve()}
+            />
+          </div>
+          <Report/>
+          if session.game.phase() is :trouble(trouble) { <TroubleCard trouble={trouble}/> }
+        </div>
+        if session.game.phase() is :trouble(_) { <Jottings/> } else { <Handover/> }
       </div>
       <div class="rules"><Handbook/></div>
       <div class="papers">

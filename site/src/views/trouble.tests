@@ -1,5 +1,7 @@
-import test_tabs { css }
-import ../helpers { choose, first_term, hand_over, open_game, take_up, whole_century }
+import test_tabs { BrowserTab, css }
+import ../helpers {
+  choose, first_term, hand_over, open_game, take_up, theorizing_century, whole_century,
+}
 
 with test_tabs
 
@@ -39,4 +41,34 @@ test "the valve forecasts 1999 in 1994, and nothing in 1996" {
   tab.click("Turn the valve as well")
   expect tab.texts(css(".year, .forecasts")) == ["1996"]
     and tab.is_checked("Turn the valve as well")
+}
+
+fn expect_in_view(tab: BrowserTab) {
+  boxes = tab.bounding_boxes(css(".response"))
+  expect boxes.size == 3 and boxes.all(box => box.y >= 0.0 and box.y + box.height <= 785.0)
+
+  // The news isn't cut short to make the room.
+  (report, news) = (tab.bounding_box(css(".report")), tab.bounding_box(css(".news")))
+  expect news.height <= report.height - 20.0
+}
+
+test "at 1366 by 800, the responses stay in view with two defiances and three forecasts" {
+  held = [take_up(:valve, :rust, 5), take_up(:valve, :brimming, 9), take_up(:pumps, :eels, 7)]
+  tab = open_game(held + first_term()[..3])
+  tab.resize(1366, 800)
+  tab.click("Turn the valve as well")
+  expect tab.count(css(".defies")) == 2 and tab.count(css(".forecasts")) == 2
+  expect_in_view(tab)
+  expect tab.bounding_box(css(".scene")).height > 300.0
+}
+
+// These were the most crowded screens of 1,500 centuries.
+test "at 1366 by 800, the responses stay in view under the longest news, and a trial" {
+  set_time_limit(120s)
+  (number, moves) = each((596, 55), (825, 21), (916, 26))
+  tab = open_game(theorizing_century(number)[..moves], number: number)
+  tab.resize(1366, 800)
+  tab.click("Turn the valve as well")
+  tab.click(css(".custom:first-child .test"))
+  expect_in_view(tab)
 }
