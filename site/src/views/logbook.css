@@ -22,4 +22,5 @@ span { display: flex; gap: 0.3rem; align-items: center }
   white-space: normal;
 }
 .offer:hover:enabled { border-color: var(--ink) }
+.offer:disabled { opacity: 0.7 }
 .offer.held { background: var(--blue-ink); color: #fff; opacity: 1 }

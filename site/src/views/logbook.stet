@@ -2,6 +2,7 @@
 import icons { Icon }
 import ../calendar { deed_year, sign_year, years_for }
 import ../century { Century }
+import ../events { Sign }
 import ../journal
 import ../phrases
 import ../session
@@ -20,7 +21,7 @@ pub view Logbook(game: Century) {
             <span>
               <Icon name={sign_icon(sign)}/>{phrases.capitalized(phrases.of_sign(sign).noun)}
             </span>
-            <Offers offered={journal.explanations(game, sign, entry.turn)}/>
+            <Offers sign={sign} offered={journal.explanations(game, sign, entry.turn)}/>
           </li>
         }
       }
@@ -34,15 +35,19 @@ pub view Logbook(game: Century) {
   </section>
 }
 
-view Offers(offered: [Theory]) {
+view Offers(sign: Sign, offered: [Theory]) {
   if not offered.is_empty() {
-    <div class="offers" role="group" aria-label="Theories that would explain it">
+    <div
+      class="offers"
+      role="group"
+      aria-label="Theories that would explain {phrases.of_sign(sign).noun}"
+    >
       for theory in offered key phrases.sentence(theory) {
         is_held = session.game.stakes.held.has(theory)
         <button
           class="plain offer"
           class.held={is_held}
-          data-tip="Take up “{phrases.sentence(theory)}”"
+          data-tip={phrases.sentence(theory)}
           disabled={not session.game.can_take_up(theory)}
           on.click={session.take_up(theory)}
         >

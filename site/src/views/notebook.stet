@@ -15,7 +15,8 @@ pub view Notebook() {
     <h2 class="caption">"Your theories, {@held.size} of {most_theories}"</h2>
     if @held.is_empty() {
       <p class="aside">
-        "Hold one and do its deed, to forecast its sign. You stand to win or lose {stake} goodwill."
+        "Take one from your logbook, or make your own. Doing its deed forecasts its sign, and stakes "
+        "{stake} goodwill."
       </p>
     }
     <ol class="bare">
