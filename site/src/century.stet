@@ -142,7 +142,13 @@ pub fn Century.dig_up(self) -> Dig? {
   }
 
   if @phase() != :ended { return none }
-  Dig { plumbing: @plumbing, lore: @lore, notes: @notes, gauges: @gauges, forecasts: @stakes.forecasts }
+  Dig {
+    plumbing: @plumbing,
+    lore: @lore,
+    notes: @notes,
+    gauges: @gauges,
+    forecasts: @stakes.forecasts,
+  }
 }
 
 // A turn costs its response, any trial's fee and each custom that it defies, and brings the

@@ -8,7 +8,13 @@ fn rules(game: Century) -> List<Text> {
 // Digs up the works at any point, as only a test can.
 pub fn dig_after(moves: [Move]) -> Dig {
   game = replay(works, moves)
-  Dig { plumbing: game.plumbing, lore: game.lore, notes: game.notes, gauges: game.gauges, forecasts: game.stakes.forecasts }
+  Dig {
+    plumbing: game.plumbing,
+    lore: game.lore,
+    notes: game.notes,
+    gauges: game.gauges,
+    forecasts: game.stakes.forecasts,
+  }
 }
 
 test "the first term comes out as it was worked by hand" {

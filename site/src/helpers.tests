@@ -118,7 +118,8 @@ fn theorizing_move(game: Century, dice: Int, guessed: Theory) -> Move {
   if dice % 23 == 0 and held.get(dice % 3) is some(doubted) { return :withdraw(doubted) }
   if game.phase() != :handover { return busy_move(game, dice) }
 
-  lines = [held.get(0), held.get(2), some(guessed)].map(kept => kept.map(phrases.sentence) else "No.")
+  lines =
+    [held.get(0), held.get(2), some(guessed)].map(kept => kept.map(phrases.sentence) else "No.")
   hand_over([lines[0], lines[1], lines[2]])
 }
 

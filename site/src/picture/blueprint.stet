@@ -24,7 +24,9 @@ pub view Blueprint(dig: Dig) {
   for deed in Deed.all {
     <Inlet deed={deed} is_live={not dig.plumbing.signs_from(deed).is_empty()}/>
   }
-  for sign in Sign.all { <Outlet plumbing={dig.plumbing} sign={sign} is_proved={reckoning.is_proved(dig, sign)}/> }
+  for sign in Sign.all {
+    <Outlet plumbing={dig.plumbing} sign={sign} is_proved={reckoning.is_proved(dig, sign)}/>
+  }
   for turn, past in dig.lore.turns key turn {
     for deed in past.deeds {
       <circle class="done {deed.name}" cx={year_x(deed_year(turn))} cy={deed_y(deed)} r="3.5"/>

@@ -35,5 +35,5 @@ input { width: 7rem }
 .family { max-height: 17rem; font-size: 0.92rem }
 
 @media (max-width: 64rem) { .ancestry { grid-template-columns: minmax(0, 1fr) } }
-@media (max-width: 48rem) { svg { box-sizing: content-box; padding-bottom: 2.2rem; background: #163f73 } }
+@media (max-width: 768px) { .frame { height: min(690px, 70svh); background: #163f73 } }
 @keyframes lay { from { opacity: 0; translate: 0 -90px } }

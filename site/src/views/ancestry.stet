@@ -1,7 +1,8 @@
 // The handbook's ancestry laid over the true plumbing, and the story of one custom beside it.
+import viewport
 import extra/tree_view
 import extra/viewers/trees
-import extra/zoomable { Zoomable }
+import extra/zoomable { Zoom, Zoomable }
 import ../calendar { sign_year }
 import ../century { Dig }
 import ../customs { Custom }
@@ -12,26 +13,61 @@ import ../picture/sheet
 import ../picture/tracing { Tracing }
 import ../reckoning
 
+// The widest window that ancestry.css treats as a phone's.
+const phone_width = 768
+
+// On a phone, the drawing opens at full size, on the corner where the valve's row begins. Its frame
+// there is the window's width less the margins, and the height that ancestry.css gives it.
+fn opening_zoom(window_width: Int, window_height: Int) -> Zoom {
+  if window_width > phone_width { return Zoom() }
+
+  // These are the shares of the drawing that fit in the frame.
+  across = F64(window_width - 48) / F64(sheet.width)
+  down = min(1.0, 0.7 * F64(window_height) / F64(sheet.height))
+  scale = 1.0 / min(across, down)
+
+  // The drawing is centered in a box of the frame's width, which in a low frame is wider than it.
+  Zoom(scale: scale, x: 0.5 - (1.0 - across) / (2.0 * across * scale), y: down / 2.0)
+}
+
 pub view Ancestry(dig: Dig) {
   var selected = reckoning.most_notable(dig.lore.customs)
   var ink = 100
+  var zoom = opening_zoom(viewport.width, viewport.height)
+
+  // A phone may be turned on its side. Its height alone changes as it's scrolled, so that's
+  // ignored.
+  task fit_the_window {
+    restart on min(viewport.width, phone_width + 1)
+
+    @zoom = opening_zoom(viewport.width, viewport.height)
+  }
 
   <div class="ancestry">
     <section class="paper drawing" aria-label="The drawing">
-      <Zoomable label="The handbook’s ancestry over the true plumbing">
-        <svg
-          viewBox="0 0 {sheet.width} {sheet.height}"
-          role="img"
-          aria-label="Pipes and customs, by year"
+      if viewport.width <= phone_width {
+        <p class="aside">"Drag the drawing to follow the pipes."</p>
+      }
+      <div class="frame">
+        <Zoomable
+          label="The handbook’s ancestry over the true plumbing"
+          zoom={edit @zoom}
+          fills={viewport.width <= phone_width}
         >
-          <Blueprint dig={dig}/>
-          <g class="overlay" opacity={F64(@ink) / 100.0}>
-            <g class="laid">
-              <Tracing dig={dig} selected={@selected} on.select={@selected = value}/>
+          <svg
+            viewBox="0 0 {sheet.width} {sheet.height}"
+            role="img"
+            aria-label="Pipes and customs, by year"
+          >
+            <Blueprint dig={dig}/>
+            <g class="overlay" opacity={F64(@ink) / 100.0}>
+              <g class="laid">
+                <Tracing dig={dig} selected={@selected} on.select={@selected = value}/>
+              </g>
             </g>
-          </g>
-        </svg>
-      </Zoomable>
+          </svg>
+        </Zoomable>
+      </div>
       <div class="key">
         <label>"Tracing paper" <input type="range" min="0" max="100" value={edit @ink}/></label>
         <Legend has_seals={dig.lore.edition.has_theories()}/>

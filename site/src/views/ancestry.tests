@@ -1,4 +1,4 @@
-import test_tabs { css }
+import test_tabs { css, wait }
 import ../editions { Edition }
 import ../helpers { hand_over, open_game, whole_century }
 
@@ -63,4 +63,28 @@ test "the family tree chooses a custom too, and the tracing paper can be lifted"
   expect tab.attribute(css(".cause"), "cy") == "616"
   tab.type("Tracing paper", "0")
   expect tab.attribute(css(".overlay"), "opacity") == "0"
+}
+
+test "on a phone the drawing opens at full size from its corner, and can still be seen whole" {
+  set_time_limit(120s)
+  (width, height) = each((360, 740), (667, 375))
+  tab = open_game(whole_century())
+  tab.resize(width, height)
+  tab.reload()
+  (frame, ground) = (tab.bounding_box(css(".frame")), tab.bounding_box(css(".ground")))
+  expect (ground.width - 1000.0).abs() < 2.0 and frame.height < F64(height)
+  expect (ground.x - frame.x).abs() < 2.0 and (ground.y - frame.y).abs() < 2.0
+
+  tab.click(css(".frame button:last-child"))
+  wait(1s)
+  whole = tab.bounding_box(css(".ground"))
+  expect whole.width <= frame.width + 1.0 and whole.height <= frame.height + 1.0
+}
+
+test "on a wide screen the drawing opens whole" {
+  set_time_limit(120s)
+  tab = open_game(whole_century())
+  tab.resize(1366, 800)
+  (frame, ground) = (tab.bounding_box(css(".frame")), tab.bounding_box(css(".ground")))
+  expect (ground.width - frame.width).abs() < 1.0 and (ground.height - frame.height).abs() < 1.0
 }
