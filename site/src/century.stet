@@ -13,7 +13,9 @@ import ./lore { Lore, after_handover, has_watched, keeps_history }
 import ./notes { Note }
 import ./orders { Orders, is_as_ordered, penalty }
 import ./plumbing { Law, Plumbing, is_due }
-import ./theories { Forecast, Stakes, Theory, payout }
+import ./theories {
+  Forecast, Stakes, Theory, has_followed, is_fair, keeps_record, only_lapses, payout,
+}
 
 // The staff are this much warmer to a new keeper for each of their customs that the note preserves.
 pub const thanks_for_a_line = 2
@@ -67,14 +69,27 @@ pub type Century {
   claim every later, sample in @samples {
     every earlier in 0..later { @samples[earlier].turn / 5 != sample.turn / 5 }
   }
+  claim every forecast in @stakes.forecasts { is_fair(forecast, @lore.turns) }
+  // A century from before theories has none.
+  claim @lore.edition == :fourth or (@stakes.held.is_empty() and @stakes.forecasts.is_empty())
   // No move changes a law, or rewrites what has happened. That goes for any that's added later too.
   claim every method {
     identical(@plumbing, old @plumbing) and @troubles == old @troubles
   }
   claim every method { keeps_history(old @lore, @lore) }
+  claim every method { keeps_record(old @stakes, @stakes) }
   claim every method {
     @notes.size >= old @notes.size and @notes[..old @notes.size] == old @notes
   }
+
+// A keeper who has found a real pipe never loses by it.
+pub proof fn a_right_theory_never_fails(game: Century, forecast: Forecast) {
+  require game.stakes.forecasts.has(forecast)
+  require game.plumbing.law(forecast.theory.sign)
+    == :pipe(forecast.theory.deed, forecast.theory.delay)
+
+  claim forecast.outcome != :failed
+}
 
 // What the diggers find in 2000. The ending is drawn from this.
 pub type Dig {
@@ -281,6 +296,42 @@ pub fn Century.play(edit self, move: Move) -> Bool {
     @samples == old @samples + [Sample { sign, turn: @turn() - 1 }]
   } else {
     @samples == old @samples
+  }
+
+  // A keeper may change their theories for nothing, and the staff take no notice.
+  claim if move is :take_up(_) | :withdraw(_) { @lore == old @lore and @gauges == old @gauges }
+
+  claim if move is :take_up(theory) {
+    result
+        == (@lore.edition == :fourth
+          and old @phase() != :ended
+          and old @stakes.held.size < 3
+          and not old @stakes.held.has(theory))
+      and if result { @stakes.held == old @stakes.held + [theory] }
+  }
+
+  claim if move is :withdraw(theory) {
+    result == (old @phase() != :ended and old @stakes.held.has(theory))
+      and if result {
+        @stakes.held == (old @stakes.held).filter(other => other != theory)
+      }
+  }
+
+  claim if move is :drop(_) | :analyze(_) { @stakes == old @stakes }
+
+  // The successor holds what the note states, whatever its writer held.
+  claim if result and move is :hand_over(note) {
+    every theory: Theory {
+      @stakes.held.has(theory)
+        == (@lore.edition == :fourth and any line in note.lines { notes.theory_in(line) == theory })
+    }
+  }
+
+  // Only a turn makes or settles a forecast.
+  claim if result and move is :meet(_) {
+    has_followed(old @stakes, @stakes, @lore.turns[old @turn()], old @turn())
+  } else {
+    only_lapses(old @stakes, @stakes)
   }
 
   match move {

@@ -51,6 +51,13 @@ fn fits_finding(game: Century, theory: Theory) -> Bool {
 
 // The theories that would put a turn's sign down to one of this keeper's own deeds.
 pub fn explanations(game: Century, sign: Sign, turn: Int) -> List<Theory> {
+  // No offer gives away what an earlier keeper did.
+  claim every theory in result {
+    theory.sign == sign
+      and 5 * game.keeper() <= turn - theory.delay < game.turn()
+      and game.lore.turns[turn - theory.delay].deeds.has(theory.deed)
+  }
+
   if not game.lore.edition.has_theories() { return [] }
 
   var offered = List<Theory>()
@@ -64,6 +71,13 @@ pub fn explanations(game: Century, sign: Sign, turn: Int) -> List<Theory> {
 
 // A forecast that came with the note isn't among these. It's first heard of when it's settled.
 pub fn open_forecasts(game: Century) -> List<Forecast> {
+  claim every forecast: Forecast {
+    result.has(forecast)
+      == (game.stakes.forecasts.has(forecast)
+        and forecast.outcome == :open
+        and forecast.made / 5 == game.keeper())
+  }
+
   game.stakes.forecasts.filter(
     forecast => forecast.outcome == :open and forecast.made >= first_turn_of(game.keeper())
   )

@@ -3,7 +3,7 @@ import ./customs { Belief }
 import ./editions { Edition }
 import ./events { Deed }
 import ./phrases
-import ./theories { Theory }
+import ./theories { Theory, are_different }
 
 pub const line_count = 3
 pub const longest_line = 90
@@ -61,6 +61,11 @@ pub fn theory_in(line: Str) -> Theory? {
 
 // The theories that these lines would hand down, each once.
 pub fn handed_down(lines: [Text], edition: Edition) -> List<Theory> {
+  claim result.size <= lines.size and are_different(result)
+  claim every theory: Theory {
+    result.has(theory) == (edition == :fourth and any line in lines { theory_in(line) == theory })
+  }
+
   if not edition.has_theories() { return [] }
 
   var stated = List<Theory>()
