@@ -62,13 +62,15 @@ page draws or the browser stores.
 
 **Until 2000, a keeper learns of the laws only by the signs and the analyst.**
 - *Proved:* Two games that differ only in their plumbing accept the same moves, and stay alike until
-  their signs differ. The analyst takes at most one sign in a term, is never wrong, and tells only
-  its timing. The works can be dug up exactly when the last note has been left.
+  their signs differ. That includes their theories and forecasts. The analyst takes at most one sign
+  in a term, is never wrong, and tells only its timing. The works can be dug up exactly when the
+  last note has been left.
 - *Checked by the compiler:* Outside the ending, nothing on the page reads a law except by way of a
   move or the analyst's finding, so a view has nothing else to put in a word, a class, a color or a
   shape. Only `session` makes moves, in the two functions that replay the save and add to it, and
-  only `journal` asks for the finding. test/leaks.py plants twelve leaks, and sees each refused.
-- *Only tested:* That those three functions are given the real game and not a made-up one, and that
+  only `journal` asks for the finding, to word it and to narrow the logbook's offers. test/leaks.py
+  plants twelve leaks, and sees each refused.
+- *Only tested:* That those four functions are given the real game and not a made-up one, and that
   the ending is drawn only once the works are dug up. For each deed, a test compares the text of a
   first term's screens at two works that look alike, of which only one pipes that deed. A player who
   reads the source can of course work the laws out from the number.
@@ -93,11 +95,11 @@ page draws or the browser stores.
 
 **Customs are costly to defy.** The price is 1 goodwill, 2 from 60% confidence, and 4 from 75%.
 - *Proved:* A turn does just the deeds that were ordered or staged for a trial. It moves the gauges
-  by exactly its response, its signs, the upkeep, any trial's fee, and the price of each custom that
-  it defies, apart from one on trial. The whole price is lost in goodwill or water, unless one of
-  those dials would have been full, or the water runs out. A drop costs the same price, and is
-  refused to a keeper who can't pay it, or if there's no such custom. A note earns 2 goodwill for each
-  standing custom that it's found to state, and moves no other gauge.
+  by exactly its response, its signs, the upkeep, any trial's fee, its settled forecasts, and the
+  price of each custom that it defies, apart from one on trial. The whole price is lost in goodwill
+  or water, unless one of those dials would have been full, or the water runs out. A drop costs the
+  same price, and is refused to a keeper who can't pay it, or if there's no such custom. A note
+  earns 2 goodwill for each standing custom that it's found to state, and moves no other gauge.
 - *Only tested:* The figures for each deed and sign, and the costs that the buttons show.
 
 **Each successor receives exactly the three lines that you left, and the page never shortens one.**
@@ -110,8 +112,24 @@ page draws or the browser stores.
   event of every page test.
 
 **A forecast is settled at most once, in its own year, and only by whether its sign showed.**
+- *Proved:* A turn makes one forecast for each held theory whose deed it does, unless that's for
+  after 1999, and no other move makes or settles one. An open forecast is settled in its year, by
+  whether its sign showed, for 2 goodwill either way. Just the theories that fail are given up. A
+  forecast lapses exactly when its theory is no longer held, and one that has been settled or has
+  lapsed never changes. A right theory never fails.
+- *Proved:* A keeper holds at most three different theories. Until the last note has been left, they
+  can take up any other while there's room, or withdraw one, and that moves no gauge and no custom.
+  The logbook offers a theory only if this keeper did its deed, its delay before the sign.
+- *Only tested:* That the logbook offers all of those, and follows the analyst. What the page says of
+  forecasts, and the ending's counts, verdicts and seals. The rules are also compared with a plain
+  model, over whole centuries.
 
 **A theory reaches the next keeper only through the three lines.**
+- *Proved:* The successor holds exactly the theories that the lines are found to state. Their open
+  forecasts go on, and the rest lapse. A keeper's list of open forecasts has just those that were
+  made in their own term.
+- *Only tested:* Which theory a line states, which is tried on all 273. That the page shows no more
+  than that list, by comparing a successor's screens with and without an inherited forecast.
 
 **A century is erased only after you've agreed to lose that very century.**
 - *Proved:* No control has `session`'s one saving function erase a century that it could read, or any
@@ -121,7 +139,8 @@ page draws or the browser stores.
 - *Only tested:* What each question says, and that no control writes the save some other way.
 
 **A game that's in progress comes out as it would have.**
-- *Proved:* A replay has the edition that it's given, and no move changes that.
+- *Proved:* A replay has the edition that it's given, and no move changes that. Before the fourth,
+  no theory is ever held and no forecast made.
 - *Only tested:* That an earlier edition's rules haven't changed, by the recorded centuries and by
   trying each wording of each rule in each edition.
 
@@ -130,7 +149,7 @@ or without a trial of any standing custom, and is judged as a response to that t
 these: the analyst takes any fresh sign if she's had none in that term, and the deed that the ending
 finds behind a coincidence was really done, in the turn that it gives. The verdicts are only tested,
 as are who handed a custom down and all that the page says and draws. Those tests compare it with a
-game that was worked out by hand, and with the rules after each move of two others.
+game that was worked out by hand, and with the rules after each move of three others.
 
 A tab doesn't save over what it hasn't shown. If another tab has changed the game, it won't move,
 begin or abandon, and if another has rewritten a line, it won't change that line or leave the note.
@@ -166,7 +185,7 @@ It catches up instead. That's checked on every save, and tested.
 - A defiance or a forecast that all three responses share is said once, above them. Each response's
   figures still include it.
 - At 1366 by 800, all three responses are in view. The picture shrinks when they need its room.
-- On a phone, the ending's drawing opens enlarged, and is dragged to see the rest.
+- On a phone, the ending's drawing opens at full size, and is dragged to see the rest.
 
 ## Saving and erasing
 
@@ -174,7 +193,7 @@ It catches up instead. That's checked on every save, and tested.
   changes the game while the question is open, accepting erases nothing, and this tab catches up.
 - If a save can't be read, the first screen says so until a new century is begun, which replaces it.
   A tab that already had the game open plays on, and saves it afresh.
-- A build from before the third edition can't read a century that was begun under it.
+- A build can't read a century that was begun under a later edition than its own.
 - A saved move that the rules refuse is skipped.
 - A browser that's killed may lose its last minute of play.
 
@@ -184,19 +203,21 @@ It's all in site/src.
 
 | | |
 |-|-|
-| The rules | `century` is the game. It's built on `plumbing`, `lore` and `customs`, `notes`, `orders`, `gauges`, `events`, `calendar` and `editions`. `secrecy` proves that it hides the laws, and `reckoning` judges it afterward |
+| The rules | `century` is the game. It's built on `plumbing`, `lore` and `customs`, `theories`, `notes`, `orders`, `gauges`, `events`, `calendar` and `editions`. `secrecy` proves that it hides the laws, and `reckoning` judges it afterward |
 | The words | `phrases`, `stories`, `journal` and `epilogue` |
 | The state | `session` and `draft` |
 | The page | `app`, views/ and picture/ |
 
 A save is a works number, an edition of the rules and a list of moves, which are replayed. A game is
 played out under the edition that it was begun in. So a change that alters how games come out needs
-a new edition, and the records in plumbing.tests and century.tests are there to say when.
+a new edition, and the records in plumbing.tests, century.tests and theories.tests are there to say
+when.
 
 The claims have `spec` functions of their own, with the figures written out. They repeat the code on
 purpose, so that a slip in either is caught. Don't merge the two.
 
 The page uses Stet's look, icons, dialogs, tooltips, data table, tree view and zoomable frame. It
 leaves out extra/sortable, since the order of a note's lines has no effect and its rows are text
-fields. It leaves out toasts, since a year's news has to stay until the next decision, and tabs,
-since the ending is meant to be read from top to bottom.
+fields. It leaves out the combobox, since none of a theory's parts has more than 13 choices, and a
+plain select shows them all. It leaves out toasts, since a year's news has to stay until the next
+decision, and tabs, since the ending is meant to be read from top to bottom.
