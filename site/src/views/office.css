@@ -11,8 +11,8 @@ main { display: grid; grid-template: "papers desk handbook" / 16.5rem minmax(0, 
 
 /* When the words need more room than the window has, the picture gives up its own. Only when
    it has none left does the news scroll. */
-.stage { display: flex; flex-direction: column; gap: 0.75rem; max-height: max(100dvh - 4.75rem, 40rem) }
-.stage > :global(.report) { overflow-y: auto }
+.foreground { display: flex; flex-direction: column; gap: 0.75rem; max-height: max(100dvh - 4.75rem, 40rem) }
+.foreground > :global(.report) { overflow-y: auto }
 .window { flex-shrink: 100000; min-height: 4rem; aspect-ratio: 800 / 380 }
 .window :global(.scene) { width: auto; max-width: 100%; height: 100%; margin: auto }
 
@@ -23,6 +23,6 @@ main { display: grid; grid-template: "papers desk handbook" / 16.5rem minmax(0, 
 
 @media (max-width: 48rem) {
   .office { padding-inline: 0.6rem }
-  .stage { max-height: none }
+  .foreground { max-height: none }
   main { grid-template: "desk" "handbook" "papers" / minmax(0, 1fr) }
 }

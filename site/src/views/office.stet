@@ -27,7 +27,7 @@ pub view Office() {
     <Masthead game={session.game}/>
     <main>
       <div class="desk" id="desk" tabindex="-1">
-        <div class="stage">
+        <div class="foreground">
           <div class="window">
             <Scene
               game={session.game}
