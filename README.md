@@ -22,8 +22,21 @@ It's written in Stet, whose pages are experimental. It has only been tried in Ch
 - **Leave three lines.** The logbook and the analyst's finding go with their keeper.
 
 "How it works", on the page, has the figures. The game is saved in the browser as you go. Each works
-number has its own plumbing and troubles, so give yours to a friend to have them play the same
+number has its own plumbing and troubles, so send a friend a link to have them play the same
 century. At some works, the valve isn't connected to anything.
+
+## Links to a works
+
+- The bar shows the works number. "Copy link", there and on the ending, copies the page's address
+  with `?works=417` in place of any query or fragment. If the browser refuses, the link is shown.
+- Opening a link begins the century that typing its number would. The number is plain digits, from 1
+  to 9999, with any leading zeros. If `works` is anything else, the page opens as it would without it,
+  on whichever screen, and says so. The first `works` counts, and the rest of the address is ignored.
+- **A link asks before it erases a century,** even one at the same works, a finished one, or one that
+  can't be read. Declining leaves it as it was, with its unfinished note. If the saved century is
+  just the one that the link would begin, with no move made, it goes on and nothing is asked.
+- Once a link has been dealt with, its query is taken out of the address. So a reload goes on with
+  the game, or stays on the first screen after "Start over".
 
 ## Theories
 
@@ -184,6 +197,7 @@ It catches up instead. That's checked on every save, and tested.
 - Nobody is dismissed. What can't be paid in money or goodwill is paid in water.
 - A defiance or a forecast that all three responses share is said once, above them. Each response's
   figures still include it.
+- The logbook is listed newest first. The lines that the desk offers from it are still oldest first.
 - At 1366 by 800, all three responses are in view. The picture shrinks when they need its room.
 - On a phone, the ending's drawing opens at full size, and is dragged to see the rest.
 
