@@ -1,4 +1,4 @@
-// The present keeper's own record.
+// The present keeper's own record, newest first.
 import icons { Icon }
 import ../calendar { deed_year, sign_year, years_for }
 import ../century { Century }
@@ -13,8 +13,7 @@ pub view Logbook(game: Century) {
   <section class="paper logbook" aria-label="Your logbook">
     <h2 class="caption">"Your logbook"</h2>
     <ol class="bare">
-      for entry in journal.logbook(game) {
-        <li><b>"{deed_year(entry.turn)} "</b><span>{entry.deeds}</span></li>
+      for entry in journal.logbook(game).reversed() {
         for sign in entry.signs {
           <li class="sign" class.welcome={sign.is_welcome}>
             <b>"{sign_year(entry.turn)} "</b>
@@ -24,6 +23,7 @@ pub view Logbook(game: Century) {
             <Offers sign={sign} offered={journal.explanations(game, sign, entry.turn)}/>
           </li>
         }
+        <li><b>"{deed_year(entry.turn)} "</b><span>{entry.deeds}</span></li>
       }
     </ol>
     if journal.finding(game) is some(finding) {

@@ -7,18 +7,20 @@ fn offers(tab: BrowserTab) -> List<Text> { tab.texts(css(".logbook .sign span, .
 
 test "each sign offers the theories that would explain it, and fewer once it has been examined" {
   tab = open_game(first_term())
-  examined: List<Text> = [
-    "Eels",
-    "Brown water",
-    "Turning the valve, 5 years",
-    "Ringing the works bell, 5 years",
+  tower: List<Text> = [
     "A full tower",
     "Turning the valve, 9 years",
     "Ringing the works bell, 9 years",
   ]
-  expect offers(tab) == examined + ["The long lunch, 7 years", "Driving the pumps, 5 years"]
+  earlier: List<Text> = [
+    "Brown water",
+    "Turning the valve, 5 years",
+    "Ringing the works bell, 5 years",
+    "Eels",
+  ]
+  expect offers(tab) == tower + ["The long lunch, 7 years", "Driving the pumps, 5 years"] + earlier
   tab.click("Ask the analyst about a full tower")
-  expect offers(tab) == examined
+  expect offers(tab) == tower + earlier
 }
 
 test "an offer is taken up with a click, while there's room" {
@@ -31,4 +33,12 @@ test "an offer is taken up with a click, while there's room" {
   tab.click("Turning the valve, 5 years")
   tab.click("Turning the valve, 9 years")
   expect tab.count(css(".theory")) == 3 and tab.count(css(".offer:disabled")) == 6
+}
+
+test "at 1366 by 800, a fresh sign's offers are in view, and so are the responses" {
+  tab = open_game(first_term()[..3])
+  tab.resize(1366, 800)
+  expect tab.texts(css(".logbook li b")) == ["1905", "1904", "1902", "1901", "1900"]
+  boxes = tab.bounding_boxes(css(".offer, .response"))
+  expect boxes.size == 5 and boxes.all(box => box.y >= 0.0 and box.y + box.height <= 800.0)
 }
