@@ -35,7 +35,7 @@ century. At some works, the valve isn't connected to anything.
 - **A link asks before it erases a century,** even one at the same works, a finished one, or one that
   can't be read. Declining leaves it as it was, with its unfinished note. If the saved century is
   just the one that the link would begin, with no move made, it goes on and nothing is asked.
-- Once a link has been dealt with, its query is taken out of the address. So a reload goes on with
+- A link is followed once, and its query is then taken out of the address. So a reload goes on with
   the game, or stays on the first screen after "Start over".
 
 ## Theories

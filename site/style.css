@@ -64,6 +64,7 @@ h1, h2, h3, p { margin: 0 }
 
 dialog { background: var(--paper); color: var(--ink) }
 dialog::backdrop { background: #0b1718cc }
+.toast { color: var(--ink) }
 
 /* The look's plain buttons are gray, which is cold against the paper. */
 .paper button.small:not(.ghost, [aria-pressed=true]) { border: 1px solid var(--paper-edge); background: var(--paper-light) }

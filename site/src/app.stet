@@ -1,5 +1,6 @@
 // Do Not Touch the Valve. README.md says where to find each part.
 import widgets/dialog
+import widgets/toasts
 import widgets/tooltips
 import ./century { Century }
 import ./journal
@@ -35,6 +36,7 @@ view Page() {
       some(_) => <Office/>
     }
     <dialog.ConfirmDialog/>
+    <toasts.ToastList/>
     <tooltips.Tooltips/>
   </div>
 }

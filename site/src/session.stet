@@ -18,6 +18,8 @@ pub type WorksNumber = Int where 1 <= it <= most_works, "Choose a number from 1 
 pub data Save { works: WorksNumber? = none, moves: List<Move> = [], edition: Edition = :first }
 pub Save is Json
 
+pub fn new_save(number: WorksNumber) -> Save { Save { works: number, edition: latest_edition } }
+
 // There was no century to lose, or it goes on with all of its moves.
 pub spec fn loses_nothing(before: Save, after: Save) -> Bool {
   before.works is none
@@ -88,7 +90,7 @@ pub fn begin(number: WorksNumber) {
 }
 
 pub fn begin_over(seen: Save, number: WorksNumber) {
-  if not replace_save(seen, Save { works: number, edition: latest_edition }) { return }
+  if not replace_save(seen, new_save(number)) { return }
   @has_begun = true
   start_afresh()
   draft.clear()

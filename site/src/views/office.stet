@@ -8,6 +8,7 @@ import ./logbook { Logbook }
 import ./masthead { Masthead }
 import ./notebook { Notebook }
 import ./report { Report }
+import ./sharing
 import ./trouble { TroubleCard }
 
 action take_keys() {
@@ -50,7 +51,7 @@ pub view Office() {
         <Logbook game={session.game}/>
       </div>
     </main>
-    if session.is_arriving {
+    if session.is_arriving and not sharing.is_asking {
       <Arrival note={@note} keeper={@keeper} on.close={take_keys()}/>
     }
   </div>

@@ -1,0 +1,49 @@
+// Opening a link to a works.
+import router
+import widgets/dialog
+import widgets/toasts
+import ../links
+import ../session { WorksNumber }
+
+const no_works = "That link doesn’t name a works."
+
+task follow_link {
+  // The notice has no time limit, since a link may open in a tab that nobody is watching yet. This
+  // takes it away once a century is begun or left.
+  restart on session.works
+
+  value = copy router.query("works") else return
+
+  // A link is followed only once, and not again at each reload. A path that begins "//" can't be
+  // named, so there the query is only emptied.
+  router.replace(Href.on_this_site(links.page_of(router.url)) else "?")
+  match links.works_named(value) {
+    some(works) => begin_linked(works)
+    none => _ = await toasts.show_with_button(no_works, "OK", kind: :warning, duration: 0s)
+  }
+}
+
+pub live is_asking = begin_linked.running
+
+// This asks only if there's something to lose.
+action begin_linked(works: WorksNumber) {
+  skip if running
+
+  seen = copy session.save
+  if seen == session.new_save(works) { return }
+
+  loss = match seen.works {
+    some(kept) => "You have a century at works no. {kept}. Its notes and customs will be lost."
+    none if session.is_unreadable => "A saved century couldn’t be read. This one will replace it."
+    none => return session.begin(works)
+  }
+
+  is_sure = await dialog.confirm(
+    "Erase your century, and begin works no. {works}?",
+    detail: loss,
+    accept: "Erase it and begin",
+    decline: "Keep my century",
+    is_destructive: true,
+  )
+  if is_sure { session.begin_over(seen, works) }
+}
