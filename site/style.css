@@ -69,3 +69,6 @@ dialog::backdrop { background: #0b1718cc }
 /* The look's plain buttons are gray, which is cold against the paper. */
 .paper button.small:not(.ghost, [aria-pressed=true]) { border: 1px solid var(--paper-edge); background: var(--paper-light) }
 .paper button.small:not(.ghost):enabled:hover { border-color: var(--ink) }
+
+.on-enamel { border: 1px solid #f6edd955; background: none; color: var(--paper) }
+.on-enamel:hover { background: #f6edd922 }

@@ -8,7 +8,10 @@ import ./plumbing { Plumbing }
 import ./session
 import ./views/ending { Ending }
 import ./views/office { Office }
+import ./views/sharing { BrowserCopier, Copier }
 import ./views/title { Title }
+
+with Copier = BrowserCopier {}
 
 // No control, on any screen, erases a century or any of its moves without asking.
 claim before session.replace_save(seen, next) {
@@ -33,7 +36,7 @@ view Page() {
       some(works) if session.game.dig_up() is some(dig) => {
         <Ending key={session.save} dig={dig} works={works}/>
       }
-      some(_) => <Office/>
+      some(works) => <Office works={works}/>
     }
     <dialog.ConfirmDialog/>
     <toasts.ToastList/>

@@ -25,3 +25,12 @@ test "only plain digits name a works" {
 
 // An address without its query or its fragment.
 pub fn page_of(address: Str) -> Str { address.cut('#').0.cut('?').0 }
+
+// `address` is the page's whole address, with whatever a chat program has added to it.
+pub fn link_to(address: Str, works: WorksNumber) -> Text { "{page_of(address)}?works={works}" }
+
+test "a link has the page's address and the number, and nothing else" {
+  page = each("https://example.com/", "http://example.com:8080/games/valve/index.html")
+  added = each("", "?", "?from=chat&works=0002", "#top", "#a?b", "?a=b?c#d")
+  expect link_to("{page}{added}", 417) == "{page}?works=417"
+}

@@ -7,6 +7,7 @@ import ../events { Sign }
 import ../session { WorksNumber }
 import ./ancestry { Ancestry }
 import ./letter { Letter }
+import ./sharing { CopyLink }
 
 pub view Ending(dig: Dig, works: WorksNumber) {
   live customs = dig.lore.customs
@@ -43,6 +44,7 @@ pub view Ending(dig: Dig, works: WorksNumber) {
       <button on.click={await ask_to_begin_again(works)}>
         "Keep these again, knowing what you know"
       </button>
+      <CopyLink works={works}/>
     </footer>
   </main>
 }

@@ -1,6 +1,4 @@
-nav { display: flex; gap: 0.4rem; margin-right: auto }
-nav button { border: 1px solid #f6edd955; background: none; color: var(--paper) }
-nav button:hover { background: #f6edd922 }
+nav { display: flex; gap: 0.4rem }
 .help { width: 42rem; max-width: calc(100vw - 2rem) }
 .rules { display: grid; gap: 0.6rem; line-height: 1.3 }
 h2 { outline: none }

@@ -11,8 +11,8 @@ pub view Help() {
   var is_open = false
 
   <nav aria-label="The game">
-    <button class="small" on.click={@is_open = true}>"How it works"</button>
-    <button class="small" on.click={await ask_to_start_over()}>"Start over"</button>
+    <button class="small on-enamel" on.click={@is_open = true}>"How it works"</button>
+    <button class="small on-enamel" on.click={await ask_to_start_over()}>"Start over"</button>
   </nav>
   if @is_open {
     <dialog.Dialog class="help" aria-label="How it works" on.close={@is_open = false}>

@@ -4,6 +4,10 @@ header { display: flex; flex-wrap: wrap; gap: 0.5rem 2rem; align-items: center; 
 h1 { font-size: 1.15rem; line-height: 1.2 }
 .keeper { font-size: 0.95rem; font-style: italic; opacity: 0.85 }
 
+/* In a narrow window these take two rows, before the gauges have to take one of their own. */
+.controls { display: flex; flex: 1 1 12.75rem; flex-wrap: wrap; gap: 0.2rem 2rem }
+.works { display: flex; gap: 0.6rem; align-items: center; font-variant-numeric: lining-nums }
+
 .gauges { display: flex; gap: 1.5rem; margin: 0 }
 .gauges > div { position: relative; display: block }
 .gauges > .dial { padding-left: 3.3rem }

@@ -1,13 +1,15 @@
-// The bar over the game: the year, the keeper and the gauges.
+// The bar over the game: the year, the keeper, the works and the gauges.
 import ../calendar { deed_year, keeper_count }
 import ../century { Century }
 import ../gauges { enough_water, top_level }
+import ../session { WorksNumber }
 import ../stories
 import ./help { Help }
+import ./sharing { CopyLink }
 
 const low_level = 4
 
-pub view Masthead(game: Century) {
+pub view Masthead(game: Century, works: WorksNumber) {
   <header>
     <div class="when">
       <p class="year">"{deed_year(game.turn())}"</p>
@@ -18,7 +20,13 @@ pub view Masthead(game: Century) {
         </p>
       </div>
     </div>
-    <Help/>
+    <div class="controls">
+      <div class="works">
+        <p>"Works no. {works}"</p>
+        <CopyLink key={works} works={works} class="small on-enamel"/>
+      </div>
+      <Help/>
+    </div>
     <dl class="gauges">
       <Dial name="Water" level={game.gauges.water} low={enough_water}/>
       <Dial name="Money" level={game.gauges.money} low={low_level}/>

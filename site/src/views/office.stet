@@ -1,6 +1,6 @@
 // The screen on which the century is played.
 import ../picture/scene { Scene }
-import ../session
+import ../session { WorksNumber }
 import ./handbook { Handbook }
 import ./handover { Handover, Jottings }
 import ./letter { Arrival, Letter }
@@ -20,12 +20,12 @@ action take_keys() {
   Window.scroll("html", 0, 0)
 }
 
-pub view Office() {
+pub view Office(works: WorksNumber) {
   live keeper = session.game.keeper()
   live note = session.game.inherited_note()
 
   <div class="office">
-    <Masthead game={session.game}/>
+    <Masthead game={session.game} works={works}/>
     <main>
       <div class="desk" id="desk" tabindex="-1">
         <div class="foreground">

@@ -47,7 +47,9 @@ fn screens_at(number: Int) -> List<Text> {
   }
 
   tab.close()
-  screens
+
+  // The bar gives the works number, which is the one thing that may differ.
+  screens.map(screen => screen.replace("Works no. {number} ", "Works no. N "))
 }
 
 // A first term has every trouble, so every deed is on offer in it.

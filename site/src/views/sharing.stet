@@ -1,4 +1,5 @@
-// Opening a link to a works.
+// Opening a link to a works, and copying one.
+import browser
 import router
 import widgets/dialog
 import widgets/toasts
@@ -46,4 +47,45 @@ action begin_linked(works: WorksNumber) {
     is_destructive: true,
   )
   if is_sure { session.begin_over(seen, works) }
+}
+
+// This stands before the clipboard so that a test can have the browser refuse.
+pub port Copier {
+  write(link: Str) within forever -> copied | refused
+}
+
+pub data BrowserCopier {}
+
+pub BrowserCopier is Copier {
+  fn write(self, link: Str) -> Copier.write {
+    if await Clipboard.write(link) { :copied } else { :refused }
+  }
+}
+
+pub view CopyLink(works: WorksNumber, ...button) {
+  var uncopied: Text? = none
+
+  action copy_link() {
+    skip if running
+
+    link = links.link_to(window.location.href, works)
+    if await Copier.write(link) is :copied {
+      toasts.show("Link copied", kind: :success)
+    } else {
+      @uncopied = link
+    }
+  }
+
+  <button ... on.click={copy_link()}>"Copy link"</button>
+  if @uncopied is some(link) {
+    <dialog.Dialog aria-label="Copy the link by hand" on.close={@uncopied = none}>
+      <div class="by-hand">
+        <label>
+          "This browser wouldn’t copy the link, so here it is to copy by hand."
+          <textarea readonly autofocus value={link} on.mount={element.select()}></textarea>
+        </label>
+        <button class="primary" on.click={@uncopied = none}>"Done"</button>
+      </div>
+    </dialog.Dialog>
+  }
 }

@@ -15,9 +15,21 @@ fn first_trouble(tab: BrowserTab) -> Text {
   tab.texts(css(".trouble h2")).join("")
 }
 
+// Where the tests' browser finds the page.
+const site = "https://page.test"
+
+// Copies the link, and gives all of it that follows the site's name.
+fn copy_link(tab: BrowserTab) -> Text {
+  tab.click("Copy link")
+  expect tab.is_visible("Link copied") and tab.count(css("dialog")) == 0
+  link = tab.copied() else panic("nothing was copied")
+  link.strip_prefix(site) else panic("{link} isn't on the page's site")
+}
+
 test "a link begins its works with no click, and a reload goes on with it" {
   tab = open_tab("/?works=2")
   expect first_trouble(tab) == "1900: A quiet year" and tab.is_visible("Put one together")
+  expect tab.texts(css("header .works p")) == ["Works no. 2"]
   tab.click("Turn the valve as well")
   choose(tab, :bell)
   for _ in 0..2 {
@@ -92,6 +104,11 @@ test "starting over leads from a link to the first screen, which stays" {
     expect tab.is_visible("Begin the century")
     tab.reload()
   }
+
+  tab.type("Works no.", "417")
+  tab.click("Begin the century")
+  tab.click("Take the keys")
+  expect tab.is_visible("Works no. 417") and copy_link(tab).ends_with("/?works=417")
 }
 
 const half_a_note = `{"lines":["Mind the eels","",""]}`
@@ -151,4 +168,65 @@ test "agreeing to a link doesn't erase what another tab has played since it aske
   second.click("Erase it and begin")
   expect second.stored(:local, "century") == save_of([meet(:bell), meet(:lunch)])
   expect second.texts(css(".year")) == ["1904"]
+}
+
+test "a copied link has only the works number, and copying it changes nothing" {
+  is_linked = each(false, true)
+  tab = open_tab(if is_linked { "/?from=chat&works=0417" } else { "/?from=chat#top" })
+  if not is_linked {
+    tab.type("Works no.", "417")
+    tab.click("Begin the century")
+  }
+
+  tab.click("Take the keys")
+  for _ in 0..2 {
+    tab.click(css(".response:first-child"))
+    wait(1s)
+  }
+
+  tab.type("Line 1", "Mind the eels")
+  (dials, save) = (readings(tab), tab.stored(:local, "century"))
+  expect copy_link(tab) == "/?works=417"
+  expect tab.texts(css(".year")) == ["1904"] and tab.value("Line 1") == "Mind the eels"
+  expect readings(tab) == dials and tab.stored(:local, "century") == save
+}
+
+test "the ending's link gives a friend the same works, with nothing of the century that was played" {
+  set_time_limit(120s)
+  link = copy_link(open_game(whole_century()))
+  expect link == "/?works=2"
+  friend = open_tab(link, browser: "friend")
+  expect first_trouble(friend) == "1900: A quiet year"
+  expect friend.is_visible("Its pages are blank. Give them time.")
+}
+
+test "the bar and its link follow a century that another tab has begun" {
+  tab = open_game(first_term()[..2])
+  tab.store(:local, "century", save_of([], number: 7))
+  tab.click("Take the keys")
+  expect tab.is_visible("Works no. 7") and copy_link(tab) == "/?works=7"
+}
+
+type RefusingCopier {}
+
+RefusingCopier is Copier {
+  fn write(self, _link: Str) -> Copier.write { :refused }
+}
+
+test "if the browser won't copy, the link is shown" with Copier = RefusingCopier {} {
+  set_time_limit(120s)
+  tab = open_game(whole_century()[..each(3, 60)])
+  tab.click("Copy link")
+  expect tab.value(css("dialog textarea")) == "{site}/?works=2"
+  expect tab.is_focused(css("dialog textarea")) and not tab.is_visible("Link copied")
+  tab.click("Done")
+  expect tab.count(css("dialog")) == 0
+}
+
+test "the bar fits a phone, with the longest number" {
+  tab = open_game(first_term()[..3], number: each(2, 9999))
+  tab.resize(390, 800)
+  boxes = tab.bounding_boxes(css("header p, header button, header dd"))
+  expect boxes.all(box => box.x >= 0.0 and box.x + box.width <= 390.0)
+  expect tab.is_visible("Copy link") and not tab.overflows_horizontally(css("html"))
 }
