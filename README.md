@@ -31,7 +31,8 @@ century. At some works, the valve isn't connected to anything.
   with `?works=417` in place of any query or fragment. If the browser refuses, the link is shown.
 - Opening a link begins the century that typing its number would. The number is plain digits, from 1
   to 9999, with any leading zeros. If `works` is anything else, the page opens as it would without it,
-  on whichever screen, and says so. The first `works` counts, and the rest of the address is ignored.
+  on whichever screen, and says so until that's dismissed or a century is begun or left. The first
+  `works` counts, and the rest of the address is ignored.
 - **A link asks before it erases a century,** even one at the same works, a finished one, or one that
   can't be read. Declining leaves it as it was, with its unfinished note. If the saved century is
   just the one that the link would begin, with no move made, it goes on and nothing is asked.
@@ -62,8 +63,8 @@ century. At some works, the valve isn't connected to anything.
 
 ## The rules that it keeps
 
-The proofs are about the game's rules, and when the page may erase a save. None is about what the
-page draws or the browser stores.
+The proofs are about the game's rules, its links, and when the page may erase a save. None is about
+what the page draws or the browser stores.
 
 **The plumbing never changes its laws.**
 - *Proved:* No move changes a law or a past year, and a replay has the laws of its works number. A
@@ -145,11 +146,24 @@ page draws or the browser stores.
   than that list, by comparing a successor's screens with and without an inherited forecast.
 
 **A century is erased only after you've agreed to lose that very century.**
-- *Proved:* No control has `session`'s one saving function erase a century that it could read, or any
-  of its moves, until a question has been answered yes.
+- *Proved:* No control or link has `session`'s one saving function erase a century that it could
+  read, or any of its moves, until a question has been answered yes.
 - *Checked on every save, and tested:* That the save is still the one that was asked about. Two
   centuries with the same works, edition and moves count as one.
-- *Only tested:* What each question says, and that no control writes the save some other way.
+- *Only tested:* What each question says, that a link asks about a save that can't be read, and that
+  no control writes the save some other way.
+
+**A link leads to the same plumbing and troubles as its number does.**
+- *Proved:* A link's `works` names a works exactly when it's plain digits for 1 to 9999, and then it
+  names that one. The number that's written into a link is read back as itself.
+- *Only tested:* Finding `works` in the address, and that the century which is then begun is saved
+  and shown just as the typed number's is.
+
+**A copied link tells a friend the works number, and nothing that you did or wrote.**
+- *Proved:* The page copies nothing but a link that's made from an address and a works number. That
+  link is the address up to its query or fragment, and then only `?works=` and the number.
+- *Only tested:* That those are the page's own address and this century's number, and what's shown
+  once the browser has copied or refused. The refusal is tested with a stand-in for the clipboard.
 
 **A game that's in progress comes out as it would have.**
 - *Proved:* A replay has the edition that it's given, and no move changes that. Before the fourth,
@@ -203,8 +217,9 @@ It catches up instead. That's checked on every save, and tested.
 
 ## Saving and erasing
 
-- "Start over" and both of the ending's buttons ask first, and say what will be lost. If another tab
-  changes the game while the question is open, accepting erases nothing, and this tab catches up.
+- "Start over", both of the ways out of the ending, and a link that's opened over a saved century ask
+  first, and say what will be lost. If another tab changes the game while the question is open,
+  accepting erases nothing, and this tab catches up.
 - If a save can't be read, the first screen says so until a new century is begun, which replaces it.
   A tab that already had the game open plays on, and saves it afresh.
 - A build can't read a century that was begun under a later edition than its own.
@@ -217,7 +232,7 @@ It's all in site/src.
 
 | | |
 |-|-|
-| The rules | `century` is the game. It's built on `plumbing`, `lore` and `customs`, `theories`, `notes`, `orders`, `gauges`, `events`, `calendar` and `editions`. `secrecy` proves that it hides the laws, and `reckoning` judges it afterward |
+| The rules | `century` is the game. It's built on `plumbing`, `lore` and `customs`, `theories`, `notes`, `orders`, `gauges`, `events`, `calendar` and `editions`. `secrecy` proves that it hides the laws, and `reckoning` judges it afterward. `links` reads and writes a link to a works |
 | The words | `phrases`, `stories`, `journal` and `epilogue` |
 | The state | `session` and `draft` |
 | The page | `app`, views/ and picture/ |
@@ -230,8 +245,8 @@ when.
 The claims have `spec` functions of their own, with the figures written out. They repeat the code on
 purpose, so that a slip in either is caught. Don't merge the two.
 
-The page uses Stet's look, icons, dialogs, tooltips, data table, tree view and zoomable frame. It
-leaves out extra/sortable, since the order of a note's lines has no effect and its rows are text
-fields. It leaves out the combobox, since none of a theory's parts has more than 13 choices, and a
-plain select shows them all. It leaves out toasts, since a year's news has to stay until the next
-decision, and tabs, since the ending is meant to be read from top to bottom.
+The page uses Stet's look, icons, dialogs, toasts, tooltips, data table, tree view and zoomable
+frame. It leaves out extra/sortable, since the order of a note's lines has no effect and its rows are
+text fields. It leaves out the combobox, since none of a theory's parts has more than 13 choices, and
+a plain select shows them all. It leaves out tabs, since the ending is meant to be read from top to
+bottom. A year's news isn't a toast, since it has to stay until the next decision.

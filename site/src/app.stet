@@ -4,6 +4,7 @@ import widgets/toasts
 import widgets/tooltips
 import ./century { Century }
 import ./journal
+import ./links
 import ./plumbing { Plumbing }
 import ./session
 import ./views/ending { Ending }
@@ -17,6 +18,13 @@ with Copier = BrowserCopier {}
 claim before session.replace_save(seen, next) {
   session.loses_nothing(seen, next) or dialog.confirm returned true
 }
+
+// Nothing is ever copied but a link, which is made from only an address and a works number.
+claim before Copier.write(link) {
+  any links.link_to(_, _) returned made { made == link }
+}
+
+claim never uses Clipboard.write except [BrowserCopier.write]
 
 // Before the ending, nothing on the page reads a law but a move and the analyst, and `secrecy`
 // proves how little those two tell.

@@ -24,10 +24,25 @@ test "only plain digits name a works" {
 }
 
 // An address without its query or its fragment.
-pub fn page_of(address: Str) -> Str { address.cut('#').0.cut('?').0 }
+pub fn page_of(address: Str) -> Str {
+  claim address.starts_with(result) and not result.has('?') and not result.has('#')
+  claim result.size == address.size or address[result.size] is '?' | '#'
+
+  address.cut('#').0.cut('?').0
+}
 
 // `address` is the page's whole address, with whatever a chat program has added to it.
-pub fn link_to(address: Str, works: WorksNumber) -> Text { "{page_of(address)}?works={works}" }
+pub fn link_to(address: Str, works: WorksNumber) -> Text {
+  claim result.cut('?').0 == page_of(address)
+
+  // All that follows the page's own address is the number.
+  claim result.cut('?').1 is some(query) and query == "works={works}"
+
+  "{page_of(address)}?works={works}"
+}
+
+// A friend is never sent to another works, or to none.
+pub proof fn a_link_names_its_works(works: WorksNumber) { claim works_named("{works}") == works }
 
 test "a link has the page's address and the number, and nothing else" {
   page = each("https://example.com/", "http://example.com:8080/games/valve/index.html")
