@@ -64,12 +64,18 @@ century. At some works, the valve isn't connected to anything.
 ## The rules that it keeps
 
 The proofs are about the game's rules, its links, and when the page may erase a save. None is about
-what the page draws or the browser stores.
+what the page draws or the browser stores. So for every rule below, these are only tested: that a
+control makes the move that it names, that a saved game is replayed with its own number and edition
+and all its moves in order, and all that the page says and draws. Those tests compare the page with a
+game that was worked out by hand, and with the rules after each move of three others.
+
+A *deed* is something that a keeper does, and a *sign* is something that comes from the pipes, such
+as eels. An *edition* is a version of the rules.
 
 **The plumbing never changes its laws.**
-- *Proved:* No move changes a law or a past year, and a replay has the laws of its works number. A
-  piped sign shows exactly when its deed was done its delay before, and a siphon's shows exactly at
-  each multiple of its period.
+- *Proved:* No move changes a law or a past year, and a game has the laws of its works number.
+  A sign that a deed causes always follows that deed after the same delay, and shows at no other
+  time. A sign that comes by itself keeps exactly to its own interval.
 - *Only tested:* Which laws and troubles a number draws. All 9,999 works are compared with a record.
   So are a hundred whole centuries of each edition and a saved game, so that a change which would
   alter games in progress is noticed.
@@ -94,11 +100,13 @@ what the page draws or the browser stores.
   went. Its witness was on the crew for both the deed and the sign, though in a game that was begun
   under the first edition, only for the deed. When a sign comes or a nuisance goes, they adopt
   exactly one custom, if one of the turn's deeds has none and there's room for it. No other move adds
-  one. A custom keeps its belief, birth, witness and parent, and one that has ended never changes.
-  It ends only by being disproved, dropped or forgotten, as the rules below say. Its parent is about
-  the same deed, or is a standing taboo that the keeper obeyed in choosing that deed.
-- *Only tested:* That the valve is suspected first, unless it was only staged for a trial, which of
-  several signs, witnesses or parents is picked, and whether a line of a note states a custom.
+  one.
+- *Proved:* A custom keeps its belief, birth, witness and parent, and one that has ended never
+  changes. It ends only by being disproved, dropped or forgotten, as the rules below say. If it has a
+  parent in the family tree, that's about the same deed, or is a standing taboo that the keeper
+  obeyed in choosing that deed.
+- *Only tested:* That a custom is given a parent whenever it should have one. Which of several deeds,
+  signs, witnesses or parents is picked. Whether a line of a note states a custom.
 
 **Confidence follows their count.** It's confirmations ÷ (confirmations + failures + 1), and below
 30% a custom is given up.
@@ -108,18 +116,20 @@ what the page draws or the browser stores.
 - *Only tested:* That the handbook shows those figures.
 
 **Customs are costly to defy.** The price is 1 goodwill, 2 from 60% confidence, and 4 from 75%.
-- *Proved:* A turn does just the deeds that were ordered or staged for a trial. It moves the gauges
-  by exactly its response, its signs, the upkeep, any trial's fee, its settled forecasts, and the
-  price of each custom that it defies, apart from one on trial. The whole price is lost in goodwill
-  or water, unless one of those dials would have been full, or the water runs out. A drop costs the
-  same price, and is refused to a keeper who can't pay it, or if there's no such custom. A note
-  earns 2 goodwill for each standing custom that it's found to state, and moves no other gauge.
+- *Proved:* A turn does just the deeds that were ordered or staged for a trial. Within their limits
+  of 0 and 20, it moves the dials by exactly its response, its signs, the upkeep, any trial's fee,
+  its settled forecasts, and the price of each custom that it defies, apart from one on trial. The
+  whole price is lost in goodwill or water, unless one of those dials would have been full, or the
+  water runs out.
+- *Proved:* Dropping a custom costs the same price, and is refused to a keeper who can't pay it. A
+  note earns 2 goodwill for each standing custom that it's found to state, until that dial is full,
+  and moves no other dial.
 - *Only tested:* The figures for each deed and sign, and the costs that the buttons show.
 
 **Each successor receives exactly the three lines that you left, and the page never shortens one.**
-- *Proved:* Any three lines that are written and fit make a note, to the letter. It's what the next
-  keeper inherits, and no move alters an earlier one. A line's excess is just what has to go for it
-  to fit.
+- *Proved:* Any three lines of up to 90 characters, none of them blank, make a note, to the letter.
+  It's what the next keeper inherits, and no move alters an earlier one. A longer line is counted as
+  over by just the number of characters that have to go.
 - *Only tested:* Carrying the lines from the fields to the rules, through the browser's storage and
   back to the screen. That's tried with odd spaces, capitals, quotes, accents, emoji and lines that
   are too long, and with two tabs. A `tested claim` compares the draft with its note after every
@@ -132,8 +142,8 @@ what the page draws or the browser stores.
   forecast lapses exactly when its theory is no longer held, and one that has been settled or has
   lapsed never changes. A right theory never fails.
 - *Proved:* A keeper holds at most three different theories. Until the last note has been left, they
-  can take up any other while there's room, or withdraw one, and that moves no gauge and no custom.
-  The logbook offers a theory only if this keeper did its deed, its delay before the sign.
+  can take up any other while there's room, or withdraw one, and that moves no dial and no custom.
+  The logbook offers a theory only if it explains the sign by a deed that this keeper did.
 - *Only tested:* That the logbook offers all of those, and follows the analyst. What the page says of
   forecasts, and the ending's counts, verdicts and seals. The rules are also compared with a plain
   model, over whole centuries.
@@ -146,12 +156,13 @@ what the page draws or the browser stores.
   than that list, by comparing a successor's screens with and without an inherited forecast.
 
 **A century is erased only after you've agreed to lose that very century.**
-- *Proved:* No control or link has `session`'s one saving function erase a century that it could
-  read, or any of its moves, until a question has been answered yes.
+- *Proved:* The page's one saving function never erases a readable century, or any of its moves,
+  until you've answered yes to a question.
 - *Checked on every save, and tested:* That the save is still the one that was asked about. Two
   centuries with the same works, edition and moves count as one.
 - *Only tested:* What each question says, that a link asks about a save that can't be read, and that
-  no control writes the save some other way.
+  no control writes the save some other way. Keeping an unfinished note is only tested too, since
+  it's saved apart from the century.
 
 **A link leads to the same plumbing and troubles as its number does.**
 - *Proved:* A link's `works` names a works exactly when it's plain digits for 1 to 9999, and then it
@@ -166,17 +177,21 @@ what the page draws or the browser stores.
   once the browser has copied or refused. The refusal is tested with a stand-in for the clipboard.
 
 **A game that's in progress comes out as it would have.**
-- *Proved:* A replay has the edition that it's given, and no move changes that. Before the fourth,
-  no theory is ever held and no forecast made.
+- *Proved:* No move changes a game's edition. Before the fourth, no theory is ever held and no
+  forecast made.
 - *Only tested:* That an earlier edition's rules haven't changed, by the recorded centuries and by
   trying each wording of each rule in each edition.
 
-It's also proved that any of a trouble's three responses is accepted, however poor the keeper, with
-or without a trial of any standing custom, and is judged as a response to that trouble. So are
-these: the analyst takes any fresh sign if she's had none in that term, and the deed that the ending
-finds behind a coincidence was really done, in the turn that it gives. The verdicts are only tested,
-as are who handed a custom down and all that the page says and draws. Those tests compare it with a
-game that was worked out by hand, and with the rules after each move of three others.
+**A keeper can always act.**
+- *Proved:* Any of a trouble's three responses is accepted, however poor the keeper, with or without
+  a trial of any standing custom, and is judged as a response to that trouble. The analyst takes any
+  fresh sign if she's had none in that term.
+
+**The ending says what really caused each coincidence.**
+- *Proved:* The deed that it blames was done in the turn that it gives. It blames no deed exactly
+  when the sign comes by itself.
+- *Only tested:* That this is the deed which caused the sign. The verdicts, and who handed a custom
+  down.
 
 A tab doesn't save over what it hasn't shown. If another tab has changed the game, it won't move,
 begin or abandon, and if another has rewritten a line, it won't change that line or leave the note.
