@@ -70,3 +70,63 @@ Four slips were planted together in a copy, and all 143 claims were still proved
 replayed backward, no custom given a parent, the ending blaming the valve whenever it was turned in
 the real cause's year, and the unfinished note erased on taking the keys. README.md now names those
 gaps.
+
+## 2027-01-09, of fa1a9f0
+
+Three more bugs, all in how the page moves or is laid out, and none in the game's rules. The code
+hasn't changed since the review above, so its bugs are still open.
+
+### What was tried
+
+All of it was on the built page, in Chromium, with touch emulated for phones and tablets.
+
+- The ending's stories of 117 customs in five centuries, one of them of the first edition. Each was
+  chosen on the drawing. Its deed, its real cause and who handed it down agreed with the moves, the
+  notes and the table of laws. Also dragging the drawing, sorting the theories, and the tree's keys.
+- 75 positions, with the valve on and a trial where one could be held, at twelve window sizes from
+  320 by 568 to 1920 by 950, measured for anything covered, cut off or too wide.
+- Clicks while the page scrolls by itself, a held Enter, where the focus goes after each control,
+  double clicks on a theory's buttons, and undo, which never brought back an earlier keeper's lines.
+- Dark and high-contrast settings, a second tab acting on a half-made order, and a save of over 1,000
+  moves on a processor slowed six times, where a move took 0.15 seconds.
+
+### Bugs, worst first
+
+**1. At a handover, a click that's meant for the analyst can erase a line of the note.**
+- *Input:* At 1366 by 650, open `?works=2`, and write "one", "two" and "three". Ring the bell and
+  turn the valve, serve lunch, drive the pumps, and ration the town. From the top of the page, clamp
+  the leak. Point at the right end of "Ask the analyst", and click two seconds after the clamp.
+- *Right:* The analyst is asked, or at worst nothing happens. Written words shouldn't be lost because
+  the page moved by itself.
+- *Seen:* After a second and a half the page scrolls 255 pixels, which puts "Rub out line 3" under
+  the pointer. The click erases "three", and the analyst isn't asked. Neither Ctrl+Z nor a reload
+  brings the line back. At 1536 by 730, 1440 by 790 and on a phone of 390 by 800, it's line 1 that
+  goes. At 1366 by 800 the click only misses.
+
+**2. Choosing a custom on the ending's drawing throws the page past what was chosen.**
+- *Input:* Finish works 2 with the moves of `whole_century` in helpers.tests. On a phone that's held
+  sideways, 844 by 390, tap no. 5 on the drawing.
+- *Right:* The drawing stays in view, with that custom's real cause traced on it, or else its story
+  is shown. The panel says to choose a custom "by its number on the drawing".
+- *Seen:* The page jumps 1,060 pixels down to the family tree, and both the drawing and the story's
+  text are off the top of the screen. That goes for 9 of the 19 customs, and the drawing is lost for
+  all 19. At 1000 by 700 each choice jumps 609 to 853 pixels, which leaves the story but at most 200
+  pixels of the drawing. At 1366 by 800 it moves by no more than 56.
+
+**3. In a small window, the note covers the third response's costs.**
+- *Input:* At 800 by 600, open `?works=417`. In every turn, turn the valve, test the handbook's first
+  custom if there is one, and take the first response. Leave "a", "b" and "c" as each note. In 1922,
+  stop before choosing the response.
+- *Right:* All of "Serve a long lunch" can be read, as the other two can.
+- *Seen:* "Your three lines" lies over the last 50 pixels of the trouble. It hides "You're 1 short.
+  The water pays.", so lunch looks like the only response that can be afforded. Scrolling doesn't
+  uncover it. The two overlapped in 26 of the 75 positions at this size, and slightly in two of them
+  at 844 by 390 and at 1153 by 650.
+
+### For the owner to decide
+
+- **Rubbing out a line can't be undone, and trying to damages another.** Type "two" and "three" in
+  lines 2 and 3, rub out line 2, click in it, and press Ctrl+Z. It stays blank, and line 3 is "thre".
+- **A sideways phone hides the start of a long note.** At 844 by 390, with three full lines, a new
+  keeper's arrival opens at its foot. Their name and the note's first words have to be scrolled to.
+- **The keyboard's focus goes nowhere** after taking up a logbook's offer, or rubbing out a line.
