@@ -201,6 +201,7 @@ It catches up instead. That's checked on every save, and tested.
 
 - The handbook is the staff's, so a new keeper can read it, but isn't told where its customs came
   from. From the last keeper, they get only the note.
+- A successor's picture shows the works as she finds them, with last year's signs.
 - The staff reason both ways. If the bell brings eels, then passing over the bell and seeing no eels
   is a confirmation. That's how a taboo hardens by being obeyed.
 - A custom is forgotten at a handover once its witness has retired, unless it's a ritual or a line
@@ -219,10 +220,12 @@ It catches up instead. That's checked on every save, and tested.
   stop or "!" are overlooked, and a run of spaces counts as one. A taboo may begin "Never", "Do not"
   or "Don't", with a straight or a curly apostrophe, and the valve's may say "touch the valve" or
   "turn the valve". A custom earns its goodwill once, however many lines state it.
+- Only an ordinary space counts as a space between a rule's words. A no-break space doesn't.
 - In a century of the first or second edition, only the handbook's own words and spacing state a
   custom, though capitals, the ends and the stop are overlooked there too.
 - The lines that the desk offers are picked and unpicked to the letter. It's the desk's summary and
   the handbook's Preserve buttons that say what a line states.
+- Rubbing out a line can't be undone.
 - Nobody is dismissed. What can't be paid in money or goodwill is paid in water.
 - A defiance or a forecast that all three responses share is said once, above them. Each response's
   figures still include it.
@@ -235,6 +238,7 @@ It catches up instead. That's checked on every save, and tested.
 - "Start over", both of the ways out of the ending, and a link that's opened over a saved century ask
   first, and say what will be lost. If another tab changes the game while the question is open,
   accepting erases nothing, and this tab catches up.
+- Agreeing to erase a century gives up its unfinished note too, whichever tab wrote it.
 - If a save can't be read, the first screen says so until a new century is begun, which replaces it.
   A tab that already had the game open plays on, and saves it afresh.
 - A build can't read a century that was begun under a later edition than its own.
