@@ -169,3 +169,18 @@ pub fn put_together(tab: BrowserTab, wanted: Theory) {
 
 // The figures for water, money, goodwill and the town.
 pub fn readings(tab: BrowserTab) -> List<Text> { tab.texts(css(".gauges dd")) }
+
+// How far down the page is scrolled.
+pub fn scrolled(tab: BrowserTab) -> F64 { -tab.bounding_box(css("html")).y }
+
+// Whether all of an element is inside a window of this height, to the nearest pixel.
+pub fn is_in_view(tab: BrowserTab, target: Str, height: Int) -> Bool {
+  box = tab.bounding_box(target)
+  box.y > -1.0 and box.y + box.height < F64(height) + 1.0
+}
+
+// Presses wherever the pointer is, whatever has come under it.
+pub fn press_pointer(tab: BrowserTab) {
+  tab.pointer_down()
+  tab.pointer_up()
+}

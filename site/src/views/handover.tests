@@ -1,7 +1,10 @@
-import test_tabs { BrowserTab, css }
+import test_tabs { BrowserTab, css, wait }
 import ../editions { Edition }
 import ../events { Deed }
-import ../helpers { choose, first_term, hand_over, meet, open_game, readings, saved_moves, take_up }
+import ../helpers {
+  choose, first_term, hand_over, is_in_view, meet, open_game, press_pointer, readings, saved_moves,
+  scrolled, take_up,
+}
 
 with test_tabs
 
@@ -278,4 +281,48 @@ test "a theory that's typed by hand is handed down only if it's the whole line" 
   tab.click("Take the keys")
   expect tab.texts(css(".theory, .awaited")) == held and readings(tab)[2] == "13"
   expect saved_moves(tab).last() == hand_over([line, "b", "c"])
+}
+
+const windows = [(1366, 650), (1536, 730), (1366, 800), (390, 800)]
+const three_words: List<Text> = ["one", "two", "three"]
+
+// Ezra has written his note, and has only the leak to clamp. The page is at its top.
+fn before_the_last_decision(width: Int, height: Int) -> BrowserTab {
+  tab = open_game(first_term()[..4])
+  tab.resize(width, height)
+  tab.set_frame_rate(4)
+  write_note(tab, three_words)
+  tab.scroll_by(css(".lines"), 0.0, -5000.0)
+  expect scrolled(tab) == 0.0
+  tab
+}
+
+test "the analyst's button stays under the pointer after a term's last decision" {
+  set_time_limit(120s)
+  (width, height) = windows[each(0..windows.size)]
+  tab = before_the_last_decision(width, height)
+  tab.point_at(css("#response-clamp"), 20.0, 20.0)
+  press_pointer(tab)
+
+  button = "Ask the analyst about a full tower"
+  tab.point_at(button, tab.bounding_box(button).width - 15.0, 10.0)
+  wait(each(2s, 5s))
+  press_pointer(tab)
+  expect draft_lines(tab) == three_words
+  expect tab.texts(css(".report .finding"))
+    == ["Analyst: whatever brought a full tower in 1909 was done in 1900."]
+  expect scrolled(tab) == 0.0 and is_in_view(tab, css(".handover h2"), height)
+}
+
+test "a double click on a term's last decision erases nothing, and doesn't leave the note" {
+  set_time_limit(120s)
+  (width, height) = windows[each(0..windows.size)]
+  tab = before_the_last_decision(width, height)
+  clamp = css("#response-clamp")
+  tab.point_at(clamp, tab.bounding_box(clamp).width * each(0.5, 0.95), 35.0)
+  tab.double_click(clamp)
+  wait(2s)
+  expect draft_lines(tab) == three_words and saved_moves(tab) == first_term()
+  expect tab.texts(css(".handover h2")) == ["1910: Your ten years are up"]
+  expect is_in_view(tab, css(".handover h2"), height)
 }
