@@ -230,6 +230,8 @@ It catches up instead. That's checked on every save, and tested.
 - A defiance or a forecast that all three responses share is said once, above them. Each response's
   figures still include it.
 - The logbook is listed newest first. The lines that the desk offers from it are still oldest first.
+- A term's last decision scrolls the page at once, if that's needed to show "Your ten years are up"
+  at the head of the desk, and no further.
 - At 1366 by 800, all three responses are in view. The picture shrinks when they need its room.
 - On a phone, the ending's drawing opens at full size, and is dragged to see the rest.
 

@@ -29,7 +29,6 @@
 }
 
 html { background: var(--enamel) }
-@media (prefers-reduced-motion: no-preference) { html:has(.handover) { scroll-behavior: smooth } }
 
 h1, h2, h3, p { margin: 0 }
 

@@ -1,3 +1,4 @@
+hgroup { display: grid; gap: 0.6rem }
 .handover h2 { font-size: 1.35rem }
 .lines { padding: 0.2rem 0.4rem 0.5rem 0.8rem; background: #fffdf6; box-shadow: 0 1px 4px #0004 }
 .lines li { display: flex; align-items: center; border-bottom: 1px solid #b9cbe4 }
@@ -5,7 +6,7 @@ input { flex: 1; min-width: 0; padding-inline: 0.2rem; border: 0; background: no
 .excess { flex: none; margin: 0; padding-inline: 0.4rem; font-size: 0.85rem }
 .excess, .too-long { color: var(--red); font-weight: 700 }
 
-.leaving { display: flex; gap: 1rem; align-items: center; justify-content: space-between; min-height: 3.6rem; scroll-margin-bottom: 9rem }
+.leaving { display: flex; gap: 1rem; align-items: center; justify-content: space-between; min-height: 3.6rem }
 .leaving button { flex: none; font-size: 1.05rem }
 
 .bequest { color: var(--blue-ink) }

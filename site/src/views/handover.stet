@@ -27,17 +27,19 @@ pub view Jottings() {
 }
 
 pub view Handover() {
-  // The last year's news gets a moment before the desk is brought into view.
+  // If the decision that was just made here ended the term, that's shown at once, by as short a
+  // scroll as will do. Any later, and the page would move under the pointer.
   task come_into_view {
-    await sleep(1500ms)
-    Window.scroll_into_view("leaving")
+    if session.meet.running { Window.scroll_into_view("term-is-over") }
   }
 
   <section class="paper handover" aria-label="The handover">
-    <h2>"{deed_year(session.game.turn())}: Your ten years are up"</h2>
-    <p>"Leave three lines for {@successor}. Write your own, or pick from those below."</p>
+    <hgroup id="term-is-over">
+      <h2>"{deed_year(session.game.turn())}: Your ten years are up"</h2>
+      <p>"Leave three lines for {@successor}. Write your own, or pick from those below."</p>
+    </hgroup>
     <Lines/>
-    <div class="leaving" id="leaving">
+    <div class="leaving">
       <Consequences/>
       <button class="primary" disabled={draft.note is none} on.click={session.hand_over()}>
         "Leave the note"

@@ -3,7 +3,7 @@ import ../editions { Edition }
 import ../events { Deed }
 import ../helpers {
   choose, first_term, hand_over, is_in_view, meet, open_game, press_pointer, readings, saved_moves,
-  scrolled, take_up,
+  scrolled, take_up, theorizing_century,
 }
 
 with test_tabs
@@ -297,12 +297,18 @@ fn before_the_last_decision(width: Int, height: Int) -> BrowserTab {
   tab
 }
 
+// Pointing at the target itself would first scroll all of it into view.
+fn press_corner(tab: BrowserTab, target: Str) {
+  box = tab.bounding_box(target)
+  tab.point_at(css("html"), box.x + 9.0, box.y + scrolled(tab) + 9.0)
+  press_pointer(tab)
+}
+
 test "the analyst's button stays under the pointer after a term's last decision" {
   set_time_limit(120s)
   (width, height) = windows[each(0..windows.size)]
   tab = before_the_last_decision(width, height)
-  tab.point_at(css("#response-clamp"), 20.0, 20.0)
-  press_pointer(tab)
+  press_corner(tab, css("#response-clamp"))
 
   button = "Ask the analyst about a full tower"
   tab.point_at(button, tab.bounding_box(button).width - 15.0, 10.0)
@@ -325,4 +331,19 @@ test "a double click on a term's last decision erases nothing, and doesn't leave
   expect draft_lines(tab) == three_words and saved_moves(tab) == first_term()
   expect tab.texts(css(".handover h2")) == ["1910: Your ten years are up"]
   expect is_in_view(tab, css(".handover h2"), height)
+}
+
+test "a term's last decision shows at once that it's over, wherever that leaves the desk" {
+  set_time_limit(120s)
+
+  // The response is pressed at the top of a phone, or at the foot of a window that the year's long
+  // news will fill.
+  (width, height, response_y) = each((320, 568, 10.0), (1366, 650, 635.0))
+  tab = open_game(theorizing_century(916)[..65], number: 916)
+  tab.resize(width, height)
+  tab.set_frame_rate(4)
+  response = css("#response-filters")
+  tab.scroll_by(css(".year"), 0.0, tab.bounding_box(response).y - response_y)
+  press_corner(tab, response)
+  expect is_in_view(tab, css(".handover hgroup"), height)
 }
