@@ -159,6 +159,15 @@ pub fn choose(tab: BrowserTab, deed: Deed) {
   wait(1s)
 }
 
+// What's in the fields of the keeper's own note.
+pub fn draft_lines(tab: BrowserTab) -> List<Text> {
+  [1, 2, 3].map(line => tab.value("Line {line}"))
+}
+
+pub fn write_note(tab: BrowserTab, lines: [Text]) {
+  for position, line in lines { tab.type("Line {position + 1}", line) }
+}
+
 // Picks a theory's parts, without taking it up.
 pub fn put_together(tab: BrowserTab, wanted: Theory) {
   if not tab.is_visible("Take it up") { tab.click("Put one together") }

@@ -2,13 +2,11 @@ import test_tabs { BrowserTab, css, wait }
 import ../editions { Edition }
 import ../events { Deed }
 import ../helpers {
-  choose, first_term, hand_over, is_in_view, meet, open_game, press_pointer, readings, saved_moves,
-  scrolled, take_up, theorizing_century,
+  choose, draft_lines, first_term, hand_over, is_in_view, meet, open_game, press_pointer, readings,
+  saved_moves, scrolled, take_up, theorizing_century, write_note,
 }
 
 with test_tabs
-
-fn draft_lines(tab: BrowserTab) -> List<Text> { [1, 2, 3].map(line => tab.value("Line {line}")) }
 
 test "the successor finds exactly the three lines, and nothing of the logbook" {
   tab = open_game(first_term())
@@ -198,10 +196,6 @@ const reworded: List<Text> = [
   "Never  drive the pumps.",
   "Don’t touch the valve!",
 ]
-
-fn write_note(tab: BrowserTab, lines: [Text]) {
-  for position, line in lines { tab.type("Line {position + 1}", line) }
-}
 
 fn preserved_in_handbook(tab: BrowserTab) -> List<Text> {
   tab.texts(css(".custom:has(.preserve[aria-pressed=true]) h3"))
