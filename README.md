@@ -243,6 +243,9 @@ It catches up instead. That's checked on every save, and tested.
 - Agreeing to erase a century gives up its unfinished note too, whichever tab wrote it.
 - If a save can't be read, the first screen says so until a new century is begun, which replaces it.
   A tab that already had the game open plays on, and saves it afresh.
+- If the browser has no room, the page says so and the game plays on. While a new keeper's arrival
+  or a new century is unsaved, so are her lines, and a reload brings back the last saved keeper with
+  the lines that they had. The first move that there's room for saves all of it.
 - A build can't read a century that was begun under a later edition than its own.
 - A saved move that the rules refuse is skipped.
 - A browser that's killed may lose its last minute of play.

@@ -10,7 +10,11 @@ Draft is Json
 
 live saved = storage.slot("draft", Draft {})
 
-pub live lines = @saved.value.lines
+// A new keeper's lines wait here until her arrival has been saved. Until then a reload would bring
+// back the keeper before her, whose saved lines have to be left alone.
+var waiting: Draft? = none
+
+pub live lines = @waiting?.lines else @saved.value.lines
 pub live note = Note.from(@lines)
 pub live blank_count = @lines.count(line => line.is_blank())
 
@@ -19,6 +23,11 @@ tested claim if @note is some(note) { note.lines == @lines }
 
 // If another tab has changed this line, it's kept, and this tab catches up.
 pub fn write(position: Int, text: Str) {
+  if edit @waiting is some(unsaved) {
+    unsaved.lines[position] = text
+    return
+  }
+
   seen = copy @lines[position]
   @saved.change(draft => {
     if draft.lines[position] == seen { draft.lines[position] = text }
@@ -47,4 +56,14 @@ pub fn rub_out_rule(belief: Belief, edition: Edition) {
 
 pub fn catch_up() { @saved.read_again() }
 
-pub fn clear() { @saved.set(Draft {}) }
+// Gives a new keeper blank lines, and saves nothing.
+pub fn turn_over() { @waiting = Draft {} }
+
+// This is for when the present keeper's arrival is in the saved century.
+pub fn save_waiting() {
+  unsaved = @waiting.take() else return
+
+  // If her lines don't fit, a reload mustn't give her the last keeper's.
+  @saved.set(Draft {})
+  @saved.set(unsaved)
+}

@@ -1,5 +1,5 @@
 import random
-import test_tabs { BrowserTab, css, wait }
+import test_tabs { BrowserTab, css, open_tab, wait }
 import ./century
 import ./helpers { draft_lines, first_term, open_game, write_note }
 import ./session { Save }
@@ -60,6 +60,25 @@ test "with room, a note that's left is the successor's, and her own lines are sa
   tab.type("Line 1", "x")
   tab.reload()
   expect draft_lines(tab) == ["x", "", ""]
+}
+
+test "a successor who was never saved doesn't write over another tab's lines" {
+  first = open_game(first_term())
+  write_note(first, three_words)
+  second = open_tab("/")
+  first.set_storage_full(true)
+  first.click("Leave the note")
+  first.click("Take the keys")
+  first.set_storage_full(false)
+  first.type("Line 1", "x")
+  expect draft_lines(second) == three_words
+
+  second.click("Leave the note")
+  second.click("Take the keys")
+  second.type("Line 2", "y")
+  decide(first)
+  expect saved_lines(first) == ["", "y", ""] and draft_lines(first) == ["x", "", ""]
+  expect first.has_text(css("[role=alert]"), warning)
 }
 
 type Step = write | decide | finish_term | follow_link | free(Int) | reload

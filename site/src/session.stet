@@ -76,11 +76,24 @@ fn start_afresh() {
 // Saves `next`, unless another tab has changed the game since it was `seen`. This tab then catches
 // up.
 fn replace_save(seen: Save, next: Save) -> Bool {
-  @saved.change(newest => {
+  is_replaced = @saved.change(newest => {
     if newest != seen { return false }
     newest = copy next
     true
   })
+
+  save_waiting_lines()
+  is_replaced
+}
+
+// A full browser refuses a longer century but takes a shorter draft, so the draft never goes first.
+fn save_waiting_lines() {
+  if not @saved.has_failed { draft.save_waiting() }
+}
+
+fn clear_desk() {
+  draft.turn_over()
+  save_waiting_lines()
 }
 
 // Begins a century where there's none.
@@ -93,7 +106,7 @@ pub fn begin_over(seen: Save, number: WorksNumber) {
   if not replace_save(seen, new_save(number)) { return }
   @has_begun = true
   start_afresh()
-  draft.clear()
+  clear_desk()
 }
 
 pub fn abandon(seen: Save) { _ = replace_save(seen, Save {}) }
@@ -134,7 +147,7 @@ pub fn hand_over() {
   note = copy draft.note else return
   draft.catch_up()
   if draft.note != note { return @saved.read_again() }
-  if play(:hand_over(note)) { draft.clear() }
+  if play(:hand_over(note)) { clear_desk() }
 }
 
 // The custom may have changed in another tab while the keeper was being asked, and with it its
