@@ -62,6 +62,25 @@ pub fn whole_century() -> List<Move> {
   }
 }
 
+// Every keeper turns the valve and takes the first response, and leaves "a", "b" and "c". They may
+// also test the handbook's first custom in each turn, or drop the valve's after it.
+pub fn valve_century(number: Int, holds_trials: Bool = false, drops: Bool = false) -> List<Move> {
+  var game = Century(number), moves = List<Move>()
+  loop {
+    trial = if holds_trials { game.lore.handbook().first()?.belief.deed } else { none }
+    move: Move = match game.phase() {
+      :trouble(trouble) =>
+        :meet(Orders { response: trouble.responses()[0], turns_valve: true, trial })
+      :handover => hand_over(["a", "b", "c"])
+      :ended => return moves
+    }
+
+    expect game.play(move)
+    moves.push(move)
+    if drops and move is :meet(_) and game.play(:drop(:valve)) { moves.push(:drop(:valve)) }
+  }
+}
+
 // A whole century on any works, whose keepers turn the valve, hold trials, drop and preserve
 // customs, and send for the analyst. The recorded games depend on every choice that's made here.
 pub fn busy_century(number: Int, edition: Edition = latest_edition) -> List<Move> {

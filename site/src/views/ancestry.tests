@@ -1,6 +1,6 @@
-import test_tabs { css, wait }
+import test_tabs { BrowserTab, css, wait }
 import ../editions { Edition }
-import ../helpers { hand_over, open_game, whole_century }
+import ../helpers { hand_over, open_game, valve_century, whole_century }
 
 with test_tabs
 
@@ -87,4 +87,25 @@ test "on a wide screen the drawing opens whole" {
   tab.resize(1366, 800)
   (frame, ground) = (tab.bounding_box(css(".frame")), tab.bounding_box(css(".ground")))
   expect (ground.width - frame.width).abs() < 1.0 and (ground.height - frame.height).abs() < 1.0
+}
+
+const chosen_row = css("[role=treeitem][aria-selected=true]")
+
+fn is_any_row_cut(tab: BrowserTab) -> Bool {
+  tab.overflows_horizontally(css("html, [role=tree], [role=tree] :is(div, span, small)"))
+}
+
+test "the end of a long ancestry can be read, and says which custom it descends from" {
+  set_time_limit(120s)
+  (number, generation, row, parent) = each(
+    (134, "17", "25. Always turn the valve. 1993 from no. 24", "24. Do not touch the valve. 1989"),
+    (703, "24", "35. Always turn the valve. 1999 from no. 32", "32. "),
+  )
+  tab = open_game(valve_century(number, drops: number == 703), number: number)
+  tab.resize(each(1366, 390), 800)
+  expect not is_any_row_cut(tab)
+  expect tab.texts(chosen_row) == [row] and tab.attribute(chosen_row, "aria-level") == generation
+
+  for key in ["left", "enter"] { tab.press_in(css("[role=tree]"), key) }
+  expect tab.texts(chosen_row)[0].starts_with(parent)
 }
