@@ -233,6 +233,8 @@ It catches up instead. That's checked on every save, and tested.
 - A term's last decision scrolls the page at once, if that's needed to show "Your ten years are up"
   at the head of the desk, and no further.
 - At 1366 by 800, all three responses are in view. The picture shrinks when they need its room.
+- The family tree indents a custom under its parent as far as the fourth generation. A later one's
+  row names its parent instead, as in "from no. 24". A rule that's too long for its row wraps.
 - On a phone, the ending's drawing opens at full size, and is dragged to see the rest.
 
 ## Saving and erasing

@@ -34,6 +34,13 @@ input { width: 7rem }
 .backward { color: var(--red) }
 .family { max-height: 17rem; font-size: 0.92rem }
 
+/* A row grows to fit its words, where the tree's own styles would cut them short. */
+.family :global(.tree-row) { height: auto; align-items: start }
+.family :global(.tree-arrow) { height: 1.75rem; padding-inline-start: calc(0.375rem + var(--indent) * 1rem) }
+.family :global(.tree-text) { display: grid; grid-template-columns: minmax(0, 1fr) max-content; row-gap: 0; padding-block: 0.25rem }
+.family :global(:is(.tree-label, .tree-detail)) { max-width: none; white-space: normal }
+.parent { margin: 0; color: var(--faded-ink); font-size: 0.8rem; line-height: 1.1 }
+
 @media (max-width: 64rem) { .ancestry { grid-template-columns: minmax(0, 1fr) } }
 @media (max-width: 768px) { .frame { height: min(690px, 70svh); background: #163f73 } }
 @keyframes lay { from { opacity: 0; translate: 0 -90px } }

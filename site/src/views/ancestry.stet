@@ -113,15 +113,34 @@ view FamilyTree(customs: [Custom], selected: Size?, on.select: Size) {
     @outline,
     selected: @selected_row,
     selects_branches: true,
-    on.select: on.select(Size(value.to_int() else panic("a row's id is a custom's"))),
+    on.select: on.select(custom_id(value)),
   )
 
   <section class="paper" aria-label="The family tree">
     <h2 class="caption">"The handbook’s family tree"</h2>
     <p class="aside">"Choose a custom here, or by its number on the drawing."</p>
-    <tree_view.Rows tree={@tree} label="Customs" class="family"/>
+    <tree_view.Rows tree={@tree} label="Customs" class="family">
+      view row(it) {
+        <FamilyRow tree={@tree} row={it} custom={customs[custom_id(it.id)]}/>
+      }
+    </tree_view.Rows>
   </section>
 }
+
+// Any further, and a row would have no room for its words. A deeper one names its parent instead.
+const deepest_indent = 3
+
+view FamilyRow(tree: tree_view.tree, row: tree_view.Row, custom: Custom) {
+  <tree_view.TreeRow tree={tree} row={row} style.--indent={min(row.depth, deepest_indent)}>
+    <tree_view.Label row={row}/>
+    if row.depth > deepest_indent and custom.parent is some(parent) {
+      " "
+      <small class="parent">"from no. {parent + 1}"</small>
+    }
+  </tree_view.TreeRow>
+}
+
+fn custom_id(row_id: Str) -> Size { Size(row_id.to_int() else panic("a row's id is a custom's")) }
 
 fn branch(custom: Custom) -> trees.Item {
   trees.Item {
