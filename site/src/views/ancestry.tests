@@ -1,7 +1,9 @@
 import test_tabs { BrowserTab, css, wait }
 import ../century
 import ../editions { Edition }
-import ../helpers { busy_century, hand_over, open_game, valve_century, whole_century }
+import ../helpers {
+  busy_century, hand_over, open_game, press_pointer, scrolled, valve_century, whole_century,
+}
 
 with test_tabs
 
@@ -152,4 +154,26 @@ test "every custom has a row that can be read whole, and that shows its parent" 
   }
 
   expect above.map(((id, _)) => id).sorted() == customs.map(custom => custom.id)
+}
+
+// Pointing at the custom's number brings it into view. Choosing it must move nothing.
+fn choose_on_the_drawing(tab: BrowserTab, number: Int) {
+  tab.hover(css("#life-{number} text"))
+  before = scrolled(tab)
+  press_pointer(tab)
+  wait(1s)
+  expect scrolled(tab) == before
+}
+
+test "choosing a custom on a sideways phone's drawing leaves the page where it is" {
+  set_time_limit(120s)
+  tab = open_game(whole_century())
+  tab.resize(844, 390)
+  tab.set_frame_rate(2)
+  cause = tab.attribute(css("path.really"), "d")
+  choose_on_the_drawing(tab, 5)
+  expect tab.texts(css(".life.selected")) == ["5"]
+  expect tab.attribute(css("path.really"), "d") == "M200 84L248 165" and cause != "M200 84L248 165"
+  expect tab.texts(css(".story h2")) == ["5. Always clamp the leak."]
+  expect tab.texts(chosen_row) == ["5. Always clamp the leak. 1909"]
 }
