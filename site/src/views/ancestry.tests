@@ -1,4 +1,4 @@
-import test_tabs { BrowserTab, css, wait }
+import test_tabs { BoundingBox, BrowserTab, css, wait }
 import ../century
 import ../editions { Edition }
 import ../helpers {
@@ -176,4 +176,34 @@ test "choosing a custom on a sideways phone's drawing leaves the page where it i
   expect tab.attribute(css("path.really"), "d") == "M200 84L248 165" and cause != "M200 84L248 165"
   expect tab.texts(css(".story h2")) == ["5. Always clamp the leak."]
   expect tab.texts(chosen_row) == ["5. Always clamp the leak. 1909"]
+}
+
+fn is_inside(row: BoundingBox, tree: BoundingBox) -> Bool {
+  row.y > tree.y - 1.0 and row.y + row.height < tree.y + tree.height + 1.0
+}
+
+fn is_chosen_row_shown(tab: BrowserTab) -> Bool {
+  is_inside(tab.bounding_box(chosen_row), tab.bounding_box(css("[role=tree]")))
+}
+
+test "no choice on the drawing moves the page, and the story and the tree follow each one" {
+  set_time_limit(120s)
+  (width, height) = each((844, 390), (1000, 700), (390, 800), (1366, 800))
+  tab = open_game(whole_century())
+  tab.resize(width, height)
+  tab.set_frame_rate(2)
+  tab.reload()
+  expect scrolled(tab) == 0.0 and is_chosen_row_shown(tab)
+
+  // A phone's drawing is zoomed out, to reach every number. A branch of the tree is closed.
+  if width == 390 { tab.click(css(".frame button:last-child")) }
+  for key in ["home", "down", "down", "left"] { tab.press_in(css("[role=tree]"), key) }
+  wait(3s)
+
+  for number in 1..=19 {
+    choose_on_the_drawing(tab, number)
+    heading = tab.texts(css(".story h2"))[0]
+    expect heading.starts_with("{number}. ") and tab.texts(css(".life.selected")) == ["{number}"]
+    expect tab.texts(chosen_row)[0].starts_with(heading) and is_chosen_row_shown(tab)
+  }
 }
