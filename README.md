@@ -235,6 +235,7 @@ It catches up instead. That's checked on every save, and tested.
 - At 1366 by 800, all three responses are in view. The picture shrinks when they need its room.
 - The family tree indents a custom under its parent as far as the fourth generation. A later one's
   row names its parent instead, as in "from no. 24". A rule that's too long for its row wraps.
+- Choosing a custom on the drawing scrolls the family tree's own box to its row, and never the page.
 - On a phone, the ending's drawing opens at full size, and is dragged to see the rest.
 
 ## Saving and erasing
@@ -272,7 +273,8 @@ The claims have `spec` functions of their own, with the figures written out. The
 purpose, so that a slip in either is caught. Don't merge the two.
 
 The page uses Stet's look, icons, dialogs, toasts, tooltips, data table, tree view and zoomable
-frame. It leaves out extra/sortable, since the order of a note's lines has no effect and its rows are
+frame. The tree view's state, keys and rows are used, but not its `Rows`, which scrolls the whole
+page to a chosen row. It leaves out extra/sortable, since the order of a note's lines has no effect and its rows are
 text fields. It leaves out the combobox, since none of a theory's parts has more than 13 choices, and
 a plain select shows them all. It leaves out tabs, since the ending is meant to be read from top to
 bottom. A year's news isn't a toast, since it has to stay until the next decision.

@@ -1,6 +1,6 @@
 // The page scrolls only when the player scrolls it, or at once on something that they did.
 import test_tabs { BrowserTab, css, wait }
-import ./helpers { open_game, save_of, scrolled, whole_century }
+import ./helpers { open_game, save_of, scrolled, whole_century, write_note }
 
 with test_tabs
 
@@ -63,4 +63,14 @@ test "neither a reload nor another tab's move scrolls the page, on any screen" {
     tab.reload()
     expect_still(tab, 0.0)
   }
+}
+
+test "the ending opens at its top, though the last note was left from far down the page" {
+  set_time_limit(120s)
+  tab = on_a_sideways_phone(59)
+  write_note(tab, ["a", "b", "c"])
+  tab.hover("Leave the note")
+  expect scrolled(tab) > 200.0
+  tab.click("Leave the note")
+  expect scrolled(tab) == 0.0 and tab.count(css(".ending")) == 1
 }

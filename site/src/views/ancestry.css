@@ -1,6 +1,10 @@
 .ancestry { display: grid; grid-template-columns: minmax(0, 1fr) 22rem; gap: 0.75rem; align-items: start }
 .drawing { padding: 0.5rem }
 svg { display: block; width: 100%; user-select: none }
+
+/* Otherwise the browser may scroll the page to keep a part of the drawing that has moved in place. */
+.frame { overflow-anchor: none }
+
 .laid { animation: lay 1.4s 1.2s ease-out backwards }
 .stories, .stories > section { display: grid; grid-template-columns: minmax(0, 1fr); gap: 0.75rem }
 
@@ -32,12 +36,16 @@ input { width: 7rem }
 }
 .lucky, .wise { color: var(--green) }
 .backward { color: var(--red) }
-.family { max-height: 17rem; font-size: 0.92rem }
+.family { max-height: 17rem; overflow-y: auto; outline: none; font-size: 0.92rem; line-height: 1.25rem }
+.family :global(.tree-row:hover) { background: var(--paper-light) }
+.family :global(.tree-row[aria-selected=true]) { background: #f8d9c8 }
+.family:focus-visible :global(.is-current) { outline: 2px solid var(--red); outline-offset: -2px }
+.family :global(:is(.tree-arrow, .tree-detail)) { color: var(--faded-ink) }
 
 /* A row grows to fit its words, where the tree's own styles would cut them short. */
 .family :global(.tree-row) { height: auto; align-items: start }
 .family :global(.tree-arrow) { height: 1.75rem; padding-inline-start: calc(0.375rem + var(--indent) * 1rem) }
-.family :global(.tree-text) { display: grid; grid-template-columns: minmax(0, 1fr) max-content; row-gap: 0; padding-block: 0.25rem }
+.family :global(.tree-text) { display: grid; grid-template-columns: minmax(0, 1fr) max-content; row-gap: 0; align-items: baseline; padding-block: 0.25rem }
 .family :global(:is(.tree-label, .tree-detail)) { max-width: none; white-space: normal }
 .parent { margin: 0; color: var(--faded-ink); font-size: 0.8rem; line-height: 1.1 }
 

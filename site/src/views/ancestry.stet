@@ -1,4 +1,5 @@
 // The handbook's ancestry laid over the true plumbing, and the story of one custom beside it.
+import browser
 import viewport
 import extra/tree_view
 import extra/viewers/trees
@@ -115,16 +116,47 @@ view FamilyTree(customs: [Custom], selected: Size?, on.select: Size) {
     selects_branches: true,
     on.select: on.select(custom_id(value)),
   )
+  live current_row = @tree.row_id(@tree.shown.current)
+
+  task follow_the_choice {
+    restart on @current_row
+
+    await next_draw()
+    scroll_within("family", @current_row)
+  }
 
   <section class="paper" aria-label="The family tree">
     <h2 class="caption">"The handbook’s family tree"</h2>
     <p class="aside">"Choose a custom here, or by its number on the drawing."</p>
-    <tree_view.Rows tree={@tree} label="Customs" class="family">
-      view row(it) {
-        <FamilyRow tree={@tree} row={it} custom={customs[custom_id(it.id)]}/>
+    // `tree_view.Rows` would scroll the whole page to a row that was chosen on the drawing.
+    <div
+      class="family"
+      id="family"
+      role="tree"
+      tabindex="0"
+      aria-label="Customs"
+      aria-activedescendant={@current_row}
+      on.keydown={
+        if @tree.press(event) {
+          event.prevent_default()
+          Window.scroll_into_view(@current_row)
+        }
       }
-    </tree_view.Rows>
+    >
+      for position in @tree.shown.rows {
+        row = @tree.row(position)
+        <FamilyRow tree={@tree} row={row} custom={customs[custom_id(row.id)]}/>
+      }
+    </div>
   </section>
+}
+
+// Scrolls a box just far enough to show one of its rows, and leaves the page where it is.
+fn scroll_within(box_id: Str, row_id: Str) {
+  box = document.get_element_by_id(box_id) else return
+  row = document.get_element_by_id(row_id) else return
+  (outer, inner) = (box.get_bounding_client_rect(), row.get_bounding_client_rect())
+  box.scroll_top += min(0.0, inner.top - outer.top) + max(0.0, inner.bottom - outer.bottom)
 }
 
 // Any further, and a row would have no room for its words. A deeper one names its parent instead.

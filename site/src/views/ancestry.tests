@@ -2,7 +2,8 @@ import test_tabs { BoundingBox, BrowserTab, css, wait }
 import ../century
 import ../editions { Edition }
 import ../helpers {
-  busy_century, hand_over, open_game, press_pointer, scrolled, valve_century, whole_century,
+  busy_century, hand_over, is_in_view, open_game, press_pointer, scrolled, valve_century,
+  whole_century,
 }
 
 with test_tabs
@@ -205,5 +206,19 @@ test "no choice on the drawing moves the page, and the story and the tree follow
     heading = tab.texts(css(".story h2"))[0]
     expect heading.starts_with("{number}. ") and tab.texts(css(".life.selected")) == ["{number}"]
     expect tab.texts(chosen_row)[0].starts_with(heading) and is_chosen_row_shown(tab)
+  }
+}
+
+test "the keys bring their row into view, in the tree and in the window" {
+  set_time_limit(120s)
+  tab = open_game(valve_century(703, drops: true), number: 703)
+  tab.resize(844, 390)
+  tab.set_frame_rate(2)
+  tab.focus(css("[role=tree]"))
+  for key in ["home", "end", "up"] {
+    tab.scroll_by(css(".story"), 0.0, -5000.0)
+    tab.press(key)
+    tab.press("enter")
+    expect is_chosen_row_shown(tab) and is_in_view(tab, chosen_row, 390)
   }
 }

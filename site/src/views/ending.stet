@@ -12,12 +12,8 @@ import ./sharing { CopyLink }
 pub view Ending(dig: Dig, works: WorksNumber) {
   live customs = dig.lore.customs
 
-  // The family tree scrolls to its chosen row as it appears, but the heading should be read first.
-  task start_at_the_top {
-    await next_draw()
-    _ = await Window.next_frame()
-    Window.scroll("html", 0, 0)
-  }
+  // The last note may have been left from far down the page.
+  task start_at_the_top { Window.scroll("html", 0, 0) }
 
   <main class="ending">
     <header>
