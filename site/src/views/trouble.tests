@@ -1,6 +1,7 @@
 import test_tabs { BrowserTab, css }
 import ../helpers {
-  choose, first_term, hand_over, open_game, take_up, theorizing_century, whole_century,
+  choose, first_term, hand_over, open_game, take_up, theorizing_century, valve_century,
+  whole_century,
 }
 
 with test_tabs
@@ -71,4 +72,21 @@ test "at 1366 by 800, the responses stay in view under the longest news, and a t
   tab.click("Turn the valve as well")
   tab.click(css(".custom:first-child .test"))
   expect_in_view(tab)
+}
+
+test "in a small window, the note lies over no part of the trouble" {
+  set_time_limit(120s)
+  tab = open_game(valve_century(417, holds_trials: true)[..13], number: 417)
+  tab.click("Turn the valve as well")
+  tab.click(css(".custom:first-child .test"))
+  expect tab.texts(css(".year, #response-lunch .short"))
+    == ["1922", "You’re 1 short. The water pays."]
+
+  for (width, height) in [(800, 600), (844, 390), (1153, 650), (320, 568)] {
+    tab.resize(width, height)
+    expect not tab.bounding_box(css(".jottings")).overlaps(tab.bounding_box(css(".trouble")))
+
+    // This fails if anything else is at that point.
+    tab.point_at(css("#response-lunch .short"), 5.0, 5.0)
+  }
 }
