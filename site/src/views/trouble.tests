@@ -1,4 +1,4 @@
-import test_tabs { BrowserTab, css }
+import test_tabs { BoundingBox, BrowserTab, css }
 import ../helpers {
   choose, first_term, hand_over, open_game, take_up, theorizing_century, valve_century,
   whole_century,
@@ -88,5 +88,47 @@ test "in a small window, the note lies over no part of the trouble" {
 
     // This fails if anything else is at that point.
     tab.point_at(css("#response-lunch .short"), 5.0, 5.0)
+  }
+}
+
+fn contains(outer: BoundingBox, inner: BoundingBox) -> Bool {
+  inner.x > outer.x - 1.0
+    and inner.y > outer.y - 1.0
+    and inner.x + inner.width < outer.x + outer.width + 1.0
+    and inner.y + inner.height < outer.y + outer.height + 1.0
+}
+
+// The page's panels lie apart, and all of the trouble is inside its own, which is inside the page.
+fn expect_uncovered(tab: BrowserTab) {
+  panels = tab.bounding_boxes(css(".office > header, .scene, main .paper"))
+  for at, panel in panels { expect panels[..at].all(other => not other.overlaps(panel)) }
+
+  trouble = tab.bounding_box(css(".trouble"))
+  parts = tab.bounding_boxes(css(".trouble :is(h2, label, p, button, strong, small, .change)"))
+  expect parts.all(part => contains(trouble, part))
+  expect contains(tab.bounding_box(css(".desk")), trouble)
+  expect not tab.overflows_horizontally(css("html, .trouble, .response"))
+}
+
+test "nothing covers any of a crowded trouble, in any window from 320 wide" {
+  set_time_limit(120s)
+  (number, count) = each((417, 13), (596, 55), (825, 21), (916, 26))
+  moves = if number == 417 {
+    valve_century(number, holds_trials: true)
+  } else {
+    theorizing_century(number)
+  }
+
+  tab = open_game(moves[..count], number: number)
+  tab.set_frame_rate(2)
+  tab.click("Turn the valve as well")
+  tab.click(css(".custom:first-child .test"))
+
+  // These have each side of each width at which the layout changes.
+  for width in [320, 480, 768, 769, 800, 900, 1024, 1152, 1153, 1279, 1280, 1366, 1920] {
+    for height in [320, 650, 799, 800] {
+      tab.resize(width, height)
+      expect_uncovered(tab)
+    }
   }
 }
