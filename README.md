@@ -232,7 +232,8 @@ It catches up instead. That's checked on every save, and tested.
 - The logbook is listed newest first. The lines that the desk offers from it are still oldest first.
 - A term's last decision scrolls the page at once, if that's needed to show "Your ten years are up"
   at the head of the desk, and no further.
-- At 1366 by 800, all three responses are in view. The picture shrinks when they need its room.
+- At 1366 by 800, all three responses are in view. The picture shrinks when they need its room. In a
+  smaller window the page then grows, and is scrolled down to read the rest.
 - The family tree indents a custom under its parent as far as the fourth generation. A later one's
   row names its parent instead, as in "from no. 24". A rule that's too long for its row wraps.
 - Choosing a custom on the drawing scrolls the family tree's own box to its row, and never the page.

@@ -22,7 +22,7 @@ svg { position: absolute; top: 50%; left: 0; width: 2.9rem; translate: 0 -50% }
 
 @media (max-width: 40rem) {
   .year { font-size: 2.2rem }
-  .gauges { flex: 1 1 100%; gap: 0.5rem; justify-content: space-between }
+  .gauges { flex: 1 1 100%; flex-wrap: wrap; gap: 0.5rem; justify-content: space-between }
   .gauges > .dial { padding-left: 2.2rem }
   svg { width: 1.9rem }
   dt { font-size: 0.62rem; letter-spacing: 0.03em }

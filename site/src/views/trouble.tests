@@ -124,8 +124,8 @@ test "nothing covers any of a crowded trouble, in any window from 320 wide" {
   tab.click("Turn the valve as well")
   tab.click(css(".custom:first-child .test"))
 
-  // These have each side of each width at which the layout changes.
-  for width in [320, 480, 768, 769, 800, 900, 1024, 1152, 1153, 1279, 1280, 1366, 1920] {
+  // These have each side of each width at which the layout changes, and 320 less a scroll bar.
+  for width in [305, 320, 480, 768, 769, 800, 900, 1024, 1152, 1153, 1279, 1280, 1366, 1920] {
     for height in [320, 650, 799, 800] {
       tab.resize(width, height)
       expect_uncovered(tab)
