@@ -164,6 +164,22 @@ as eels. An *edition* is a version of the rules.
   no control writes the save some other way. Keeping an unfinished note is only tested too, since
   it's saved apart from the century.
 
+**A save that fails never costs you words that were already saved.**
+- *Only tested:* Chromium's real storage is filled and partly freed, while keepers write, decide,
+  hand over, follow links and reload. After each step, the saved lines have to be those of the keeper
+  whom a reload would bring back, and only that keeper's writing may have changed them.
+
+**The page scrolls only when you scroll it, or at once on something that you did.**
+- *Only tested:* The page is watched for six seconds after each of some twenty presses, after a
+  reload and after another tab's move. Each of an ending's 19 customs is chosen on the drawing, at
+  four window sizes.
+- *Known to fail:* On a phone, a table of some ninety theories can jump back as it's scrolled. That's
+  in REVIEWS.md, with the other findings that the owner has left alone.
+
+**Every custom can be read in the family tree, and nothing covers a response.**
+- *Only tested:* Each row of four centuries' trees, of up to 24 generations, is compared with its
+  custom and measured. Four crowded troubles are measured at 56 window sizes.
+
 **A link leads to the same plumbing and troubles as its number does.**
 - *Proved:* A link's `works` names a works exactly when it's plain digits for 1 to 9999, and then it
   names that one. The number that's written into a link is read back as itself.
@@ -249,7 +265,7 @@ It catches up instead. That's checked on every save, and tested.
   A tab that already had the game open plays on, and saves it afresh.
 - If the browser has no room, the page says so and the game plays on. While a new keeper's arrival
   or a new century is unsaved, so are her lines, and a reload brings back the last saved keeper with
-  the lines that they had. The first move that there's room for saves all of it.
+  the lines that they had. Her lines are saved with the first move that there's room for.
 - A build can't read a century that was begun under a later edition than its own.
 - A saved move that the rules refuse is skipped.
 - A browser that's killed may lose its last minute of play.
