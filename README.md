@@ -291,7 +291,8 @@ purpose, so that a slip in either is caught. Don't merge the two.
 
 The page uses Stet's look, icons, dialogs, toasts, tooltips, data table, tree view and zoomable
 frame. The tree view's state, keys and rows are used, but not its `Rows`, which scrolls the whole
-page to a chosen row. It leaves out extra/sortable, since the order of a note's lines has no effect and its rows are
-text fields. It leaves out the combobox, since none of a theory's parts has more than 13 choices, and
-a plain select shows them all. It leaves out tabs, since the ending is meant to be read from top to
-bottom. A year's news isn't a toast, since it has to stay until the next decision.
+page to a chosen row. It leaves out extra/sortable, since the order of a note's lines has no effect
+and its rows are text fields. It leaves out the combobox, since none of a theory's parts has more
+than 13 choices, and a plain select shows them all. It leaves out tabs, since the ending is meant to
+be read from top to bottom. A year's news isn't a toast, since it has to stay until the next
+decision.
