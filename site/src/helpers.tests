@@ -46,52 +46,57 @@ pub fn first_term() -> List<Move> {
   ]
 }
 
+// Plays a century to its end, and gives the moves that were made. The rules have to accept each of
+// the keepers' moves, unless they're only guessing.
+fn play_out(
+  take game: Century,
+  next_move: fn(Century) -> Move,
+  is_guessing: Bool = false,
+) -> List<Move> {
+  var moves = List<Move>()
+  while game.phase() != :ended {
+    move = next_move(game)
+    if game.play(move) { moves.push(move) } else { expect is_guessing }
+  }
+
+  moves
+}
+
+// The keepers try whatever each throw of the dice suggests.
+fn play_by_dice(number: Int, edition: Edition, next_move: fn(Century, Int) -> Move) -> List<Move> {
+  var dice = number
+  play_out(Century(number, edition: edition), game => {
+    dice = (dice * 75 + 74) % 65_537
+    next_move(game, dice)
+  }, is_guessing: true)
+}
+
 // After the first term, every keeper takes the middle response and leaves the valve alone.
 pub fn whole_century() -> List<Move> {
-  var moves = first_term(), game = century.replay(works, moves)
-  loop {
-    move = match game.phase() {
-      :trouble(trouble) => meet(trouble.responses()[1])
-      :handover =>
-        hand_over(["Keeper {game.keeper()} was here.", "Always ration the town.", "Bye."])
-      :ended => return moves
-    }
-
-    expect game.play(move)
-    moves.push(move)
-  }
+  first_term() + play_out(century.replay(works, first_term()), game => {
+    if game.phase() is :trouble(trouble) { return meet(trouble.responses()[1]) }
+    hand_over(["Keeper {game.keeper()} was here.", "Always ration the town.", "Bye."])
+  })
 }
 
 // Every keeper turns the valve and takes the first response, and leaves "a", "b" and "c". They may
-// also test the handbook's first custom in each turn, or drop the valve's after it.
+// also test the handbook's first custom in each turn, or drop the valve's whenever they can.
 pub fn valve_century(number: Int, holds_trials: Bool = false, drops: Bool = false) -> List<Move> {
-  var game = Century(number), moves = List<Move>()
-  loop {
-    trial = if holds_trials { game.lore.handbook().first()?.belief.deed } else { none }
-    move: Move = match game.phase() {
-      :trouble(trouble) =>
-        :meet(Orders { response: trouble.responses()[0], turns_valve: true, trial })
-      :handover => hand_over(["a", "b", "c"])
-      :ended => return moves
+  play_out(Century(number), game => {
+    if drops and game.lore.custom_about(:valve) is some(custom) and game.can_drop(custom) {
+      return :drop(:valve)
     }
 
-    expect game.play(move)
-    moves.push(move)
-    if drops and move is :meet(_) and game.play(:drop(:valve)) { moves.push(:drop(:valve)) }
-  }
+    :trouble(trouble) = game.phase() else return hand_over(["a", "b", "c"])
+    trial = if holds_trials { game.lore.handbook().first()?.belief.deed } else { none }
+    :meet(Orders { response: trouble.responses()[0], turns_valve: true, trial })
+  })
 }
 
 // A whole century on any works, whose keepers turn the valve, hold trials, drop and preserve
 // customs, and send for the analyst. The recorded games depend on every choice that's made here.
 pub fn busy_century(number: Int, edition: Edition = latest_edition) -> List<Move> {
-  var game = Century(number, edition: edition), moves = List<Move>(), dice = number
-  while game.phase() != :ended {
-    dice = (dice * 75 + 74) % 65_537
-    move = busy_move(game, dice)
-    if game.play(move) { moves.push(move) }
-  }
-
-  moves
+  play_by_dice(number, edition, busy_move)
 }
 
 fn busy_move(game: Century, dice: Int) -> Move {
@@ -114,14 +119,9 @@ fn busy_move(game: Century, dice: Int) -> Move {
 // A whole century whose keepers take up, withdraw and hand down theories, both right and wrong.
 // A record depends on every choice that's made here too.
 pub fn theorizing_century(number: Int) -> List<Move> {
-  var game = Century(number), moves = List<Move>(), dice = number
-  while game.phase() != :ended {
-    dice = (dice * 75 + 74) % 65_537
-    move = theorizing_move(game, dice, guess(number, dice / 8))
-    if game.play(move) { moves.push(move) }
-  }
-
-  moves
+  play_by_dice(number, latest_edition, (game, dice) => {
+    theorizing_move(game, dice, guess(number, dice / 8))
+  })
 }
 
 fn guess(number: Int, dice: Int) -> Theory {
