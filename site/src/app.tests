@@ -2,7 +2,8 @@ import test_tabs { BrowserTab, css, open_tab, wait }
 import ./editions { Edition }
 import ./events { Deed }
 import ./helpers {
-  choose, first_term, hand_over, meet, open_game, readings, save_of, whole_century,
+  Stop, choose, first_term, hand_over, meet, open_game, readings, save_of, whole_century,
+  whole_century_until,
 }
 
 with test_tabs
@@ -192,8 +193,7 @@ test "a century that was begun before theories has none anywhere" {
   tab.click("How it works")
   expect speaks_of_theories(tab) == is_new
 
-  var moves = whole_century()
-  moves[5] = hand_over(lines)
+  moves = whole_century(opening: first_term() + [hand_over(lines)])
   tab.store(:local, "century", save_of(moves, edition: edition))
   expect tab.count(css(".ending")) == 1 and speaks_of_theories(tab) == is_new
 }
@@ -248,8 +248,7 @@ test "a whole century can be played by hand, and every note reaches its keeper" 
 
 test "every screen fits a phone" {
   set_time_limit(120s)
-  moves = each(0, 4, 5, 60)
-  tab = open_game(whole_century()[..moves])
+  tab = open_game(whole_century_until(each(:arrival(1900), :trouble(1908), :desk(1910), :ending)))
   tab.resize(360, 740)
   expect not tab.overflows_horizontally(css("html"))
 }
@@ -269,12 +268,12 @@ test "a trouble that comes twice to one keeper is told differently the second ti
 // The markup check can't see these, since their shapes say that they're only presentation.
 test "whatever a click on a picture does, the keys can do too" {
   set_time_limit(120s)
-  (moves, shape, control, keys): (Int?, Text, Text, List<Text>) = each(
+  (stop, shape, control, keys): (Stop?, Text, Text, List<Text>) = each(
     (none, ".valve", "[role=switch]", ["space"]),
-    (some(3), ".valve", "[role=switch]", ["space"]),
-    (some(60), "#life-2 text", "[role=tree]", ["home", "down", "enter"]),
+    (:trouble(1906), ".valve", "[role=switch]", ["space"]),
+    (:ending, "#life-2 text", "[role=tree]", ["home", "down", "enter"]),
   )
-  tab = if moves is some(count) { open_game(whole_century()[..count]) } else { open_tab("/") }
+  tab = if stop is some(reached) { open_game(whole_century_until(reached)) } else { open_tab("/") }
   effects = css(".pitch strong, .wheel.turning, .valve-switch.on, .story h2")
   untouched = tab.texts(effects)
   tab.click(css(shape))

@@ -1,4 +1,6 @@
-import ./helpers { busy_century, fingerprint, first_term, hand_over, meet, whole_century, works }
+import ./helpers {
+  busy_century, fingerprint, first_term, hand_over, meet, whole_century, whole_century_until, works,
+}
 import ./phrases
 
 fn rules(game: Century) -> List<Text> {
@@ -82,9 +84,8 @@ test "a keeper has one analysis, of a sign that has just shown in their own term
 }
 
 test "the works can't be dug up until the last note has been left" {
-  moves = whole_century()
-  expect replay(works, moves[..59]).dig_up() is none
-  expect replay(works, moves).dig_up()?.plumbing == Plumbing(works)
+  expect replay(works, whole_century_until(:desk(2000))).dig_up() is none
+  expect replay(works, whole_century()).dig_up()?.plumbing == Plumbing(works)
 }
 
 test "a century is fifty turns and ten handovers, and then nothing more can be done" (move: Move) {

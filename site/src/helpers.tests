@@ -72,11 +72,14 @@ fn play_by_dice(number: Int, edition: Edition, next_move: fn(Century, Int) -> Mo
 }
 
 // After the first term, every keeper takes the middle response and leaves the valve alone.
-pub fn whole_century() -> List<Move> {
-  first_term() + play_out(century.replay(works, first_term()), game => {
+// `opening` can have the first keeper do more, or leave another note.
+pub fn whole_century(opening: List<Move> = first_term()) -> List<Move> {
+  rest = play_out(century.replay(works, opening), game => {
     if game.phase() is :trouble(trouble) { return meet(trouble.responses()[1]) }
     hand_over(["Keeper {game.keeper()} was here.", "Always ration the town.", "Bye."])
   })
+
+  opening + rest
 }
 
 // Every keeper turns the valve and takes the first response, and leaves "a", "b" and "c". They may
@@ -140,6 +143,39 @@ fn theorizing_move(game: Century, dice: Int, guessed: Theory) -> Move {
   lines =
     [held.get(0), held.get(2), some(guessed)].map(kept => kept.map(phrases.sentence) else "No.")
   hand_over([lines[0], lines[1], lines[2]])
+}
+
+// A point in a century, by its year. A decade ends at one keeper's desk, and the next keeper's
+// arrival is in the same year.
+pub type Stop = arrival(Int) | trouble(Int) | desk(Int) | ending
+
+// The moves that lead to the stop.
+pub fn moves_until(stop: Stop, moves: [Move]) -> List<Move> {
+  (turns, notes_left) = match stop {
+    :arrival(year) | :trouble(year) => ((year - 1900) / 2, (year - 1900) / 10)
+    :desk(year) => ((year - 1900) / 2, (year - 1910) / 10)
+    :ending => (50, 10)
+  }
+
+  for size in 0..=moves.size {
+    made = moves[..size]
+    if made.count(move => move is :meet(_)) == turns
+        and made.count(move => move is :hand_over(_)) == notes_left {
+      return made
+    }
+  }
+
+  panic("the moves don't reach that stop")
+}
+
+pub fn whole_century_until(stop: Stop) -> List<Move> { moves_until(stop, whole_century()) }
+
+test "a stop is reached by just the moves that lead to it" {
+  stops: List<Stop> = [
+    :arrival(1900), :trouble(1906), :desk(1910), :arrival(1910), :trouble(1994), :desk(2000),
+    :ending,
+  ]
+  expect stops.map(stop => whole_century_until(stop).size) == [0, 3, 5, 6, 56, 59, 60]
 }
 
 // Stands for a record that's too long to write out in a test.

@@ -1,6 +1,6 @@
 import ./century { Move, replay }
 import ./events { Deed }
-import ./helpers { first_term, hand_over, meet, theory, with_valve, works }
+import ./helpers { first_term, hand_over, meet, theory, whole_century_until, with_valve, works }
 import ./notes { longest_line }
 import ./orders { Orders }
 
@@ -69,7 +69,7 @@ test "the analyst's delay narrows every showing of her sign, and of no other" {
 }
 
 test "a sign that keeps its own time is offered no theory, once the analyst has said so" {
-  var game = replay(works, helpers.whole_century()[..9])
+  var game = replay(works, whole_century_until(:trouble(1916)))
   expect game.lore.turns[7].signs.has(:eels) and explanations(game, :eels, 7).size == 1
   expect game.play(:analyze(:eels)) and explanations(game, :eels, 7).is_empty()
 }

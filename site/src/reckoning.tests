@@ -3,7 +3,8 @@ import ./customs { Link }
 import ./events { Sign }
 import ./phrases
 import ./helpers {
-  busy_century, first_term, hand_over, take_up, theory, with_valve, whole_century, works,
+  busy_century, first_term, hand_over, moves_until, take_up, theory, whole_century, with_valve,
+  works,
 }
 
 fn verdict_on(deed: Deed, link: Link, sign: Sign) -> Verdict {
@@ -81,7 +82,7 @@ test "a theory has one record, under the first keeper who forecast by it, whoeve
   note = hand_over(["Turning the valve brings brown water after 5 years.", "b", "c"])
   second_term = [Deed.clamp, :well, :relay, :lunch, :ice].map(with_valve)
   moves = first_term() + [take_up(:valve, :rust, 5), note] + second_term + [note]
-  dig = dig_after(moves + whole_century()[12..14])
+  dig = dig_after(moves_until(:trouble(1924), whole_century(opening: moves)))
   expect records(dig)
     == [Record { theory: theory(:valve, :rust, 5), keeper: 1, came_true: 5, failed: 0 }]
 }

@@ -1,12 +1,12 @@
 // The page scrolls only when the player scrolls it, or at once on something that they did.
 import test_tabs { BrowserTab, css, wait }
-import ./helpers { open_game, save_of, scrolled, whole_century, write_note }
+import ./helpers { Stop, open_game, save_of, scrolled, whole_century_until, write_note }
 
 with test_tabs
 
 // Most of every screen is out of this window, so whatever is brought into view moves the page.
-fn on_a_sideways_phone(moves: Int) -> BrowserTab {
-  tab = open_game(whole_century()[..moves])
+fn on_a_sideways_phone(stop: Stop) -> BrowserTab {
+  tab = open_game(whole_century_until(stop))
   tab.resize(844, 390)
   tab.set_frame_rate(2)
   tab
@@ -19,14 +19,23 @@ fn expect_still(tab: BrowserTab, at: F64) {
   }
 }
 
-// Each kind of control, with how many moves of a century lead to the first.
-const visits: List<(Int, List<Text>)> = [
-  (2, ["Turn the valve as well", css("#response-pumps"), "Ask the analyst about brown water"]),
-  (3, [css("#custom-valve .test"), css("#custom-pumps .drop"), "Strike it out", "Copy link"]),
-  (3, ["Put one together", "Take it up", css("#custom-pumps .preserve"), "Rub out line 1"]),
-  (4, [css("#response-clamp"), "Ask the analyst about a full tower"]),
+// Each kind of control, with where to find the first.
+const visits: List<(Stop, List<Text>)> = [
   (
-    59,
+    :trouble(1904),
+    ["Turn the valve as well", css("#response-pumps"), "Ask the analyst about brown water"],
+  ),
+  (
+    :trouble(1906),
+    [css("#custom-valve .test"), css("#custom-pumps .drop"), "Strike it out", "Copy link"],
+  ),
+  (
+    :trouble(1906),
+    ["Put one together", "Take it up", css("#custom-pumps .preserve"), "Rub out line 1"],
+  ),
+  (:trouble(1908), [css("#response-clamp"), "Ask the analyst about a full tower"]),
+  (
+    :desk(2000),
     [
       "Bye.",
       "Keeper 8 was here.",
@@ -44,8 +53,8 @@ const visits: List<(Int, List<Text>)> = [
 
 test "once a press has been answered, the page keeps still" {
   set_time_limit(120s)
-  (moves, clicks) = visits[each(0..visits.size)]
-  tab = on_a_sideways_phone(moves)
+  (stop, clicks) = visits[each(0..visits.size)]
+  tab = on_a_sideways_phone(stop)
   for target in clicks {
     tab.click(target)
     expect_still(tab, scrolled(tab))
@@ -54,11 +63,9 @@ test "once a press has been answered, the page keeps still" {
 
 test "neither a reload nor another tab's move scrolls the page, on any screen" {
   set_time_limit(120s)
-  tab = on_a_sideways_phone(0)
-
-  // These are the middle of a term, a handover, an arrival, the last handover and the ending.
-  for count in [4, 5, 6, 59, 60] {
-    tab.store(:local, "century", save_of(whole_century()[..count]))
+  tab = on_a_sideways_phone(:arrival(1900))
+  for stop in [Stop.trouble(1908), :desk(1910), :arrival(1910), :desk(2000), :ending] {
+    tab.store(:local, "century", save_of(whole_century_until(stop)))
     expect_still(tab, 0.0)
     tab.reload()
     expect_still(tab, 0.0)
@@ -67,7 +74,7 @@ test "neither a reload nor another tab's move scrolls the page, on any screen" {
 
 test "the ending opens at its top, though the last note was left from far down the page" {
   set_time_limit(120s)
-  tab = on_a_sideways_phone(59)
+  tab = on_a_sideways_phone(:desk(2000))
   write_note(tab, ["a", "b", "c"])
   tab.hover("Leave the note")
   expect scrolled(tab) > 200.0

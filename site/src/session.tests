@@ -1,6 +1,7 @@
 import test_tabs { css, open_tab }
 import ./helpers {
-  whole_century, busy_century, choose, first_term, open_game, readings, save_of, saved_moves,
+  Stop, busy_century, choose, first_term, moves_until, open_game, readings, save_of, saved_moves,
+  whole_century, whole_century_until,
 }
 
 with test_tabs
@@ -37,7 +38,11 @@ test "a century that was begun under the first edition is played out under it" {
   expect century.replay(90, moves, edition: :second).notes.size < 11
 
   tab = open_tab("/")
-  tab.store(:local, "century", `{"works":90,"moves":` + json.encode(moves[..moves.size - 1]) + "}")
+  tab.store(
+    :local,
+    "century",
+    `{"works":90,"moves":` + json.encode(moves_until(:desk(2000), moves)) + "}",
+  )
   tab.reload()
   for line in 1..=3 { tab.type("Line {line}", "Last words {line}") }
   tab.click("Leave the note")
@@ -194,30 +199,30 @@ test "a century can be begun, noted and abandoned over a save that can't be read
   expect tab.is_visible("Begin the century")
 }
 
-// Each control that writes to storage, with how many moves of a century lead to its screen.
-const writers: List<(Int?, List<Text>)> = [
+// Each control that writes to storage, with where to find it. The first is on the first screen.
+const writers: List<(Stop?, List<Text>)> = [
   (none, ["Begin the century"]),
-  (3, [css("#response-well")]),
-  (3, ["Ask the analyst about brown water"]),
-  (3, [css("#custom-pumps .drop"), "Strike it out"]),
-  (3, ["Start over", "Abandon it"]),
-  (3, [css("#custom-lunch .preserve")]),
-  (3, [css("#custom-pumps .preserve")]),
-  (3, ["Rub out line 1"]),
-  (3, ["Put one together", "Take it up"]),
-  (5, ["Always clamp the leak."]),
-  (5, ["Never drive the pumps."]),
-  (60, ["Keep another works", "Erase it"]),
-  (60, ["Keep these again, knowing what you know", "Erase it and begin again"]),
+  (:trouble(1906), [css("#response-well")]),
+  (:trouble(1906), ["Ask the analyst about brown water"]),
+  (:trouble(1906), [css("#custom-pumps .drop"), "Strike it out"]),
+  (:trouble(1906), ["Start over", "Abandon it"]),
+  (:trouble(1906), [css("#custom-lunch .preserve")]),
+  (:trouble(1906), [css("#custom-pumps .preserve")]),
+  (:trouble(1906), ["Rub out line 1"]),
+  (:trouble(1906), ["Put one together", "Take it up"]),
+  (:desk(1910), ["Always clamp the leak."]),
+  (:desk(1910), ["Never drive the pumps."]),
+  (:ending, ["Keep another works", "Erase it"]),
+  (:ending, ["Keep these again, knowing what you know", "Erase it and begin again"]),
 ]
 
 test "no control in a frozen tab overwrites what was played and written meanwhile" {
   set_time_limit(120s)
-  (moves, clicks) = writers[each(0..writers.size)]
-  tab = if moves is some(count) { open_game(whole_century()[..count]) } else { open_tab("/") }
+  (stop, clicks) = writers[each(0..writers.size)]
+  tab = if stop is some(reached) { open_game(whole_century_until(reached)) } else { open_tab("/") }
   tab.store(:local, "draft", `{"lines":["Never drive the pumps.","",""]}`)
 
-  newer_game = save_of(busy_century(7)[..9], number: 7)
+  newer_game = save_of(moves_until(:trouble(1916), busy_century(7)), number: 7)
   newer_draft = `{"lines":["One","Two","Three"]}`
   tab.store(:local, "century", newer_game, is_heard: false)
   tab.store(:local, "draft", newer_draft, is_heard: false)
@@ -241,32 +246,14 @@ test "the first keeper of a century that another tab has begun is shown the foun
   expect tab.is_visible("You are Ezra Tull")
 }
 
-// A busy century's moves, as far as the year and the keeper that another game has reached.
-fn busy_until(number: Int, other: century.Century) -> List<Move> {
-  var busy = century.Century(number), moves = List<Move>()
-  for move in busy_century(number) {
-    if (busy.turn(), busy.keeper()) == (other.turn(), other.keeper()) { break }
-    expect busy.play(move)
-    moves.push(move)
-  }
-
-  moves
-}
-
 test "a tab that's handed another century shows what it would after a reload" {
   set_time_limit(120s)
-
-  // These are an arrival, the middle of a term, a handover, a later arrival and the ending.
-  moves = whole_century()[..each(0, 3, 5, 6, 60)]
-  tab = open_game(moves)
+  stop: Stop = each(:arrival(1900), :trouble(1906), :desk(1910), :arrival(1910), :ending)
+  tab = open_game(whole_century_until(stop))
   if tab.is_visible("Turn the valve as well") { tab.click("Turn the valve as well") }
-  if moves.size == 60 { tab.click(css("#life-4 text")) }
+  if stop == :ending { tab.click(css("#life-4 text")) }
 
-  tab.store(
-    :local,
-    "century",
-    save_of(busy_until(4, century.replay(helpers.works, moves)), number: 4),
-  )
+  tab.store(:local, "century", save_of(moves_until(stop, busy_century(4)), number: 4))
   test_tabs.wait(1s)
   handed = tab.screen()
   tab.reload()

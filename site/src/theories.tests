@@ -5,8 +5,8 @@ import ./gauges { Gauges }
 import ./orders { Orders }
 import ./phrases
 import ./helpers {
-  fingerprint, theorizing_century, first_term, hand_over, meet, with_valve, take_up, theory,
-  whole_century, works,
+  fingerprint, first_term, hand_over, meet, take_up, theorizing_century, theory, whole_century,
+  whole_century_until, with_valve, works,
 }
 
 test "a keeper holds up to three different theories, for nothing" {
@@ -99,7 +99,7 @@ test "a forecast comes true whatever caused its sign" {
 }
 
 test "nothing is forecast for after 1999" {
-  moves = whole_century()[..56] + [take_up(:valve, :rust, 5)]
+  moves = whole_century_until(:trouble(1994)) + [take_up(:valve, :rust, 5)]
   game = replay(works, whole_century())
   late = [47, 48].map(turn => with_valve(game.lore.turns[turn].deeds[0]))
   expect deed_year(replay(works, moves).turn()) == 1994

@@ -2,8 +2,8 @@ import test_tabs { BoundingBox, BrowserTab, css, wait }
 import ../century
 import ../editions { Edition }
 import ../helpers {
-  busy_century, hand_over, is_in_view, open_game, press_pointer, scrolled, valve_century,
-  whole_century,
+  busy_century, first_term, hand_over, is_in_view, open_game, press_pointer, scrolled,
+  valve_century, whole_century,
 }
 
 with test_tabs
@@ -33,9 +33,8 @@ test "a custom's pin tells its story, and points to its real cause" {
 test "the ending credits a keeper's own words only in a century that took them" {
   set_time_limit(120s)
   edition = each(Edition.second, Edition.third)
-  var moves = whole_century()
-  moves[5] = hand_over(["Don’t  drive the pumps!", "Always ration the town.", "Bye."])
-  tab = open_game(moves, edition: edition)
+  note = hand_over(["Don’t  drive the pumps!", "Always ration the town.", "Bye."])
+  tab = open_game(whole_century(opening: first_term() + [note]), edition: edition)
   tab.click(css("#life-3 text"))
   expect tab.texts(css(".story h2")) == ["3. Never drive the pumps."]
   expect tab.has_text(css(".story"), "Handed down by Ezra Tull.") == (edition == :third)

@@ -1,14 +1,14 @@
 import test_tabs { css, open_tab }
 import ../helpers {
   choose, meet, open_game, readings, save_of, saved_moves, take_up, whole_century,
+  whole_century_until, with_valve,
 }
 import ../notes
-import ../orders { Orders }
 
 with test_tabs
 
 test "the last note ends the century, and the ending tells what the valve did" {
-  tab = open_game(whole_century()[..59])
+  tab = open_game(whole_century_until(:desk(2000)))
   for line in 1..=3 { tab.type("Line {line}", "Last words {line}") }
   tab.click("Leave the note")
   expect tab.texts(css("h1"))
@@ -110,7 +110,7 @@ test "a tab that slept through another's new century catches up when it accepts"
 
 test "the summary counts every turn of the valve" {
   var moves = whole_century()
-  moves[57] = :meet(Orders { response: :bell, turns_valve: true })
+  moves[whole_century_until(:trouble(1996)).size] = with_valve(:bell)
   expect open_game(moves).has_text(css(".summary"), "it was turned twice")
 }
 

@@ -1,5 +1,5 @@
 import test_tabs { BrowserTab, css }
-import ../helpers { choose, first_term, hand_over, meet, open_game, readings }
+import ../helpers { choose, first_term, hand_over, open_game, readings }
 
 with test_tabs
 

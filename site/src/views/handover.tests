@@ -2,8 +2,8 @@ import test_tabs { BrowserTab, css, wait }
 import ../editions { Edition }
 import ../events { Deed }
 import ../helpers {
-  choose, draft_lines, first_term, hand_over, is_in_view, meet, open_game, press_pointer, readings,
-  saved_moves, scrolled, take_up, theorizing_century, write_note,
+  choose, draft_lines, first_term, hand_over, is_in_view, meet, moves_until, open_game,
+  press_pointer, readings, saved_moves, scrolled, take_up, theorizing_century, write_note,
 }
 
 with test_tabs
@@ -333,7 +333,7 @@ test "a term's last decision shows at once that it's over, wherever that leaves 
   // The response is pressed at the top of a phone, or at the foot of a window that the year's long
   // news will fill.
   (width, height, response_y) = each((320, 568, 10.0), (1366, 650, 635.0))
-  tab = open_game(theorizing_century(916)[..65], number: 916)
+  tab = open_game(moves_until(:trouble(1988), theorizing_century(916)), number: 916)
   tab.resize(width, height)
   tab.set_frame_rate(4)
   response = css("#response-filters")

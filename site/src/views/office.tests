@@ -3,7 +3,8 @@ import ../century { Century, Move }
 import ../events { Deed, Turn }
 import ../gauges { Gauges }
 import ../helpers {
-  busy_century, choose, meet, open_game, put_together, readings, saved_moves, theorizing_century,
+  busy_century, choose, meet, moves_until, open_game, put_together, readings, saved_moves,
+  theorizing_century,
 }
 import ../journal
 import ../phrases
@@ -147,7 +148,7 @@ test "every kind of move is saved as it was given, and the page then shows what 
   var game = Century(number)
 
   // The last note leads to the ending, which has tests of its own.
-  for at, move in moves[..moves.size - 1] {
+  for at, move in moves_until(:desk(2000), moves) {
     make_by_hand(tab, move)
     expect game.play(move) and saved_moves(tab) == moves[..at + 1]
     Gauges { water, money, goodwill, people } = game.gauges

@@ -1,6 +1,8 @@
 import test_tabs { BrowserTab, css, open_tab, wait }
 import ../editions { Edition }
-import ../helpers { choose, first_term, meet, open_game, readings, save_of, whole_century }
+import ../helpers {
+  Stop, choose, first_term, meet, open_game, readings, save_of, whole_century, whole_century_until,
+}
 import ../notes
 
 with test_tabs
@@ -78,7 +80,7 @@ test "an address without `works` opens the first screen, and says nothing" {
 
 test "a link that names no works says so over a saved century, which goes on" {
   set_time_limit(120s)
-  moves = whole_century()[..each(0, 3, 60)]
+  moves = whole_century_until(each(:arrival(1900), :trouble(1906), :ending))
   tab = open_game(moves)
   tab.visit("/?works=eels")
   expect tab.is_visible(notice) and tab.count(css(".office, .ending")) == 1
@@ -115,10 +117,13 @@ const half_a_note = `{"lines":["Mind the eels","",""]}`
 
 test "a link asks before it erases a century, at its own works or another" {
   set_time_limit(120s)
-
-  // These are an arrival in an older edition, the middle of a term, a later arrival and the ending.
-  (count, edition) = each((0, Edition.third), (3, Edition.fourth), (6, :fourth), (60, :fourth))
-  moves = whole_century()[..count]
+  (stop, edition): (Stop, Edition) = each(
+    (:arrival(1900), :third),
+    (:trouble(1906), :fourth),
+    (:arrival(1910), :fourth),
+    (:ending, :fourth),
+  )
+  moves = whole_century_until(stop)
   tab = open_game(moves, edition: edition)
   tab.store(:local, "draft", half_a_note)
   number = each(2, 417)
@@ -128,7 +133,7 @@ test "a link asks before it erases a century, at its own works or another" {
   expect tab.has_text(css("dialog"), "You have a century at works no. 2.")
   expect tab.count(css("dialog")) == 1
   tab.click("Keep my century")
-  expect tab.is_visible("Take the keys") == (count is 0 | 6)
+  expect tab.is_visible("Take the keys") == (stop is :arrival(_))
   tab.reload()
   expect not tab.is_visible("Keep my century") and tab.stored(:local, "draft") == half_a_note
   expect tab.stored(:local, "century") == save_of(moves, edition: edition)
@@ -215,7 +220,7 @@ RefusingCopier is Copier {
 
 test "if the browser won't copy, the link is shown" with Copier = RefusingCopier {} {
   set_time_limit(120s)
-  tab = open_game(whole_century()[..each(3, 60)])
+  tab = open_game(whole_century_until(each(:trouble(1906), :ending)))
   tab.click("Copy link")
   expect tab.value(css("dialog textarea")) == "{site}/?works=2"
   expect tab.is_focused(css("dialog textarea")) and not tab.is_visible("Link copied")

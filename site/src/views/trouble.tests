@@ -1,7 +1,7 @@
 import test_tabs { BoundingBox, BrowserTab, css }
 import ../helpers {
-  choose, first_term, hand_over, open_game, take_up, theorizing_century, valve_century,
-  whole_century,
+  choose, first_term, hand_over, moves_until, open_game, take_up, theorizing_century, valve_century,
+  whole_century_until,
 }
 
 with test_tabs
@@ -35,7 +35,7 @@ test "a trial shows what its staged deed would forecast" {
 }
 
 test "the valve forecasts 1999 in 1994, and nothing in 1996" {
-  tab = open_game(whole_century()[..56] + [take_up(:valve, :rust, 5)])
+  tab = open_game(whole_century_until(:trouble(1994)) + [take_up(:valve, :rust, 5)])
   tab.click("Turn the valve as well")
   expect tab.texts(css(".year, .forecasts")) == ["1994", "Forecasts brown water in 1999"]
   tab.click(css(".response:first-child"))
@@ -66,8 +66,8 @@ test "at 1366 by 800, the responses stay in view with two defiances and three fo
 // These were the most crowded screens of 1,500 centuries.
 test "at 1366 by 800, the responses stay in view under the longest news, and a trial" {
   set_time_limit(120s)
-  (number, moves) = each((596, 55), (825, 21), (916, 26))
-  tab = open_game(theorizing_century(number)[..moves], number: number)
+  (number, year) = each((596, 1986), (825, 1926), (916, 1934))
+  tab = open_game(moves_until(:trouble(year), theorizing_century(number)), number: number)
   tab.resize(1366, 800)
   tab.click("Turn the valve as well")
   tab.click(css(".custom:first-child .test"))
@@ -76,7 +76,8 @@ test "at 1366 by 800, the responses stay in view under the longest news, and a t
 
 test "in a small window, the note lies over no part of the trouble" {
   set_time_limit(120s)
-  tab = open_game(valve_century(417, holds_trials: true)[..13], number: 417)
+  moves = moves_until(:trouble(1922), valve_century(417, holds_trials: true))
+  tab = open_game(moves, number: 417)
   tab.click("Turn the valve as well")
   tab.click(css(".custom:first-child .test"))
   expect tab.texts(css(".year, #response-lunch .short"))
@@ -112,14 +113,14 @@ fn expect_uncovered(tab: BrowserTab) {
 
 test "nothing covers any of a crowded trouble, in any window from 320 wide" {
   set_time_limit(120s)
-  (number, count) = each((417, 13), (596, 55), (825, 21), (916, 26))
+  (number, year) = each((417, 1922), (596, 1986), (825, 1926), (916, 1934))
   moves = if number == 417 {
     valve_century(number, holds_trials: true)
   } else {
     theorizing_century(number)
   }
 
-  tab = open_game(moves[..count], number: number)
+  tab = open_game(moves_until(:trouble(year), moves), number: number)
   tab.set_frame_rate(2)
   tab.click("Turn the valve as well")
   tab.click(css(".custom:first-child .test"))
