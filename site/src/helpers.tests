@@ -82,6 +82,17 @@ pub fn whole_century(opening: List<Move> = first_term()) -> List<Move> {
   opening + rest
 }
 
+// After any opening moves, every keeper takes the first, second or third response in each turn,
+// leaves the valve alone, and leaves "a", "b" and "c".
+pub fn steady_century(number: Int, response: Int, opening: List<Move> = []) -> List<Move> {
+  rest = play_out(century.replay(number, opening), game => {
+    :trouble(trouble) = game.phase() else return hand_over(["a", "b", "c"])
+    meet(trouble.responses()[response - 1])
+  })
+
+  opening + rest
+}
+
 // Every keeper turns the valve and takes the first response, and leaves "a", "b" and "c". They may
 // also test the handbook's first custom in each turn, or drop the valve's whenever they can.
 pub fn valve_century(number: Int, holds_trials: Bool = false, drops: Bool = false) -> List<Move> {

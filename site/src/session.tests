@@ -1,7 +1,7 @@
 import test_tabs { css, open_tab }
 import ./helpers {
-  Stop, busy_century, choose, first_term, moves_until, open_game, readings, save_of, saved_moves,
-  whole_century, whole_century_until,
+  Stop, busy_century, choose, draft_lines, first_term, moves_until, open_game, readings, save_of,
+  saved_moves, whole_century, whole_century_until,
 }
 
 with test_tabs
@@ -137,6 +137,19 @@ test "agreeing to abandon one century doesn't erase the next, which another tab 
   choose(second, :ice)
   first.click("Abandon it")
   expect second.stored(:local, "century") == save_of([helpers.meet(:ice)])
+}
+
+test "agreeing to abandon a century gives up a line that another tab wrote while it asked" {
+  first = open_game(first_term()[..2])
+  second = open_tab("/")
+  first.click("Start over")
+  second.type("Line 1", "Mind the eels")
+  first.click("Abandon it")
+  first.click("Begin the century")
+  for tab in [first, second] {
+    tab.click("Take the keys")
+    expect tab.texts(css(".year")) == ["1900"] and draft_lines(tab) == ["", "", ""]
+  }
 }
 
 test "a first screen that slept through a term doesn't begin a century over it" {

@@ -1,6 +1,6 @@
 import test_tabs { css }
 import ../century { Move }
-import ../helpers { choose, first_term, open_game }
+import ../helpers { choose, first_term, hand_over, meet, open_game, with_valve }
 
 with test_tabs
 
@@ -23,4 +23,13 @@ test "the picture shows the supply, the town, the trouble and the latest sign" {
   expect tab.count(css(".parched.rusty")) == 1 and tab.count(css(".leak")) == 0
   choose(tab, :ration)
   expect tab.count(css(".parched, .rusty")) == 0 and tab.count(css(".leak")) == 1
+}
+
+test "a successor's picture shows last year's sign, though she has no news of it" {
+  term = [with_valve(:bell), meet(:lunch), with_valve(:pumps), meet(:ration), meet(:clamp)]
+  tab = open_game(term + [hand_over(["a", "b", "c"])])
+  expect tab.count(css(".rusty")) == 1 and tab.texts(css(".report h2")) == ["A clean page"]
+  expect tab.count(css(".logbook li, .report button")) == 0
+  choose(tab, :clamp)
+  expect tab.count(css(".rusty")) == 0
 }

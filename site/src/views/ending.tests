@@ -1,7 +1,7 @@
 import test_tabs { css, open_tab }
 import ../helpers {
-  choose, meet, open_game, readings, save_of, saved_moves, take_up, whole_century,
-  whole_century_until, with_valve,
+  choose, meet, moves_until, open_game, readings, save_of, saved_moves, steady_century, take_up,
+  whole_century, whole_century_until, with_valve, write_note,
 }
 import ../notes
 
@@ -18,6 +18,24 @@ test "the last note ends the century, and the ending tells what the valve did" {
   ]
   expect tab.count(css(".letter")) == 11 and tab.texts(css(".letter li")).last() == "Last words 3"
   expect tab.texts(css("figcaption")).last() == "Robin Ash, 2000"
+}
+
+test "a valve that does nothing and was never touched is said to be so" {
+  tab = open_game(moves_until(:desk(2000), steady_century(36, 1)), number: 36)
+  expect tab.has_text(css(".handover"), "Leave three lines for whoever comes next.")
+  write_note(tab, ["a", "b", "c"])
+  tab.click("Leave the note")
+  expect tab.texts(css("h1")) == ["The valve is not connected to anything."]
+  expect tab.texts(css(".summary"))[0].starts_with(
+    "In a hundred years, nobody touched it. The staff invented 16 customs, and held to 2 at the end. You leave a spa city of 20,100 people."
+  )
+}
+
+test "a town that has dwindled is left as a ghost town" {
+  expect open_game(steady_century(15, 3), number: 15).has_text(
+    css(".summary"),
+    "invented 19 customs, and held to 3 at the end. You leave a ghost town of 700 people.",
+  )
 }
 
 test "the ending has every note, in the order that they were left" {

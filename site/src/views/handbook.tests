@@ -1,5 +1,5 @@
 import test_tabs { BrowserTab, css }
-import ../helpers { choose, first_term, hand_over, open_game, readings }
+import ../helpers { choose, first_term, hand_over, meet, open_game, readings }
 
 with test_tabs
 
@@ -40,6 +40,23 @@ test "a trial of the valve turns it for a fee, offends nobody, and is chalked up
   choose(tab, :ration)
   expect readings(tab) == ["11", "8", "13", "4,750"] and tab.count(css(".trial")) == 0
   expect tab.texts(css("#custom-valve .count")) == ["3 confirmed, 1 failed"]
+}
+
+test "a custom that passes its trial is in the news, and is the surer for it" {
+  tab = open_game(first_term() + [hand_over(["a", "b", "c"]), meet(:clamp), meet(:well)])
+  tab.click(css("#custom-valve .test"))
+  choose(tab, :relay)
+  expect tab.texts(css(".gossip")).has("Passed its trial: “Do not touch the valve.”")
+  expect tab.texts(css("#custom-valve :is(.stage, .count)"))
+    == ["ritual 88%", "8 confirmed, 0 failed"]
+}
+
+test "a trial of a custom that keeps a sign away lets the keeper do without its deed" {
+  tab = open_game(first_term()[..2])
+  tab.click(css("#custom-lunch .test"))
+  expect tab.texts(css(".trial")) == [
+    "On trial: “Always serve a long lunch.” You may do without it this year, and the staff will watch for eels.",
+  ]
 }
 
 test "Preserve writes the rule on a blank line, and rubs it out again" {

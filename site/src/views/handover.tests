@@ -222,6 +222,17 @@ test "a contradiction or a quotation preserves nothing" {
   expect readings(tab)[2] == goodwill
 }
 
+test "a no-break space isn't a space in a rule, and is saved as it was written" {
+  (space, promises, goodwill): (Text, List<Text>, Text) =
+    each(("\u{a0}", [], "13"), (" ", ["Preserves 1 custom, for +2 goodwill."], "15"))
+  lines: List<Text> = ["Never drive the{space}pumps.", "b", "c"]
+  tab = open_game(first_term())
+  write_note(tab, lines)
+  expect tab.texts(css(".consequences p")) == promises
+  tab.click("Leave the note")
+  expect readings(tab)[2] == goodwill and saved_moves(tab) == first_term() + [hand_over(lines)]
+}
+
 test "an older century takes only the handbook's words, at the desk and in a note already left" {
   edition = each(Edition.first, Edition.second)
   tab = open_game(first_term(), edition: edition)
