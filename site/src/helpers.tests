@@ -14,9 +14,10 @@ import ./events { Deed, Sign }
 import ./notes { Note }
 import ./orders { Orders }
 import ./phrases
-import ./session { Save, WorksNumber }
 import ./plumbing { Delay, Plumbing }
+import ./session { Save }
 import ./theories { Theory }
+import ./works_numbers { WorksNumber }
 
 pub const works = 2
 

@@ -1,5 +1,5 @@
 // A link to a works is the page's address with `?works=417` on the end.
-import ./session { WorksNumber }
+import ./works_numbers { WorksNumber }
 
 // The works that a link's `works` names.
 pub fn works_named(value: Str) -> WorksNumber? {

@@ -1,5 +1,5 @@
 import ./helpers { fingerprint }
-import ./session { most_works }
+import ./works_numbers { most_works }
 
 fn turn_of(deed: Deed) -> Turn { Turn { trouble: :lull, deeds: [deed], signs: [] } }
 

@@ -1,18 +1,15 @@
 // The game in progress. Only its moves are saved, and all the rest is worked out from them.
 import json { Json }
 import storage
-import ./calendar { first_turn_of }
 import ./century { Century, Move }
-import ./customs { Custom, Link }
+import ./customs { Custom }
 import ./draft
 import ./editions { Edition, latest_edition }
 import ./events { Deed, Sign }
-import ./orders { Orders }
+import ./keys
+import ./plan
 import ./theories { Theory }
-
-pub const most_works = 9999
-
-pub type WorksNumber = Int where 1 <= it <= most_works, "Choose a number from 1 to 9999."
+import ./works_numbers { WorksNumber }
 
 // There's no works until a game has begun. The first edition's saves didn't name it.
 pub data Save { works: WorksNumber? = none, moves: List<Move> = [], edition: Edition = :first }
@@ -45,32 +42,10 @@ var has_begun = false
 
 pub live is_unreadable = @saved.is_unreadable and not @has_begun
 
-// These are only intentions, until the keeper meets the year's trouble.
-pub var turns_valve = false
-pub var trial: Deed? = none
-
-pub live on_trial = @game.lore.handbook().first_where(custom => custom.belief.deed == @trial)
-
-pub live is_valve_turning =
-  @turns_valve or (@trial == Deed.valve and @on_trial?.belief.link == Link.brings)
-
-// A keeper is shown the note before their first turn, until they take the keys.
-var key_holder: Int? = none
-
-pub live is_arriving =
-  @game.turn() == first_turn_of(@game.keeper()) and @key_holder != @game.keeper()
-
-pub fn take_keys() { @key_holder = @game.keeper() }
-
-fn clear_orders() {
-  @turns_valve = false
-  @trial = none
-}
-
 // What this tab remembers may belong to a century that's gone.
 fn start_afresh() {
-  @key_holder = none
-  clear_orders()
+  keys.put_back()
+  plan.clear()
 }
 
 // Saves `next`, unless another tab has changed the game since it was `seen`. This tab then catches
@@ -117,23 +92,11 @@ fn play(move: Move) -> Bool {
   tried.play(move) and replace_save(copy @save, Save { ..@save, moves: @save.moves + [move] })
 }
 
-pub fn toggle_valve() {
-  if @game.phase() is :trouble(_) { @turns_valve = not @turns_valve }
-}
-
-pub fn toggle_trial(deed: Deed) {
-  @trial = if @trial == deed { none } else { deed }
-}
-
-pub fn orders_with(response: Deed) -> Orders {
-  Orders { response, turns_valve: @turns_valve, trial: @trial }
-}
-
 // The pause keeps a double click from answering the next trouble unread.
 pub action meet(response: Deed) {
   skip if running
 
-  if play(:meet(orders_with(response))) { clear_orders() }
+  if play(:meet(plan.orders_with(response))) { plan.clear() }
   await sleep(500ms)
 }
 
@@ -155,5 +118,5 @@ pub fn hand_over() {
 pub fn drop(custom: Custom) {
   deed = custom.belief.deed
   if @game.lore.custom_about(deed) != custom { return }
-  if play(:drop(deed)) and @trial == deed { @trial = none }
+  if play(:drop(deed)) { plan.call_off_trial(deed) }
 }

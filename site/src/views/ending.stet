@@ -4,7 +4,8 @@ import widgets/dialog
 import ../century { Dig }
 import ../epilogue
 import ../events { Sign }
-import ../session { WorksNumber }
+import ../session
+import ../works_numbers { WorksNumber }
 import ./ancestry { Ancestry }
 import ./letter { Letter }
 import ./sharing { CopyLink }

@@ -7,6 +7,7 @@ import ../draft
 import ../notes
 import ../orders { trial_fee }
 import ../phrases { rule }
+import ../plan
 import ../session
 import ../stories { staff_name }
 import ./symbols { deed_icon }
@@ -49,7 +50,7 @@ view Entry(custom: Custom) {
 
 view Choices(custom: Custom) {
   live wording = rule(custom.belief)
-  live is_on_trial = session.trial == custom.belief.deed
+  live is_on_trial = plan.trial == custom.belief.deed
   live edition = session.game.lore.edition
   live is_written = draft.lines.any(line => notes.states(line, custom.belief, @edition))
 
@@ -59,7 +60,7 @@ view Choices(custom: Custom) {
       aria-pressed={@is_on_trial}
       disabled={session.game.phase() is not :trouble(_)}
       data-tip="Put it on trial this year for {trial_fee} money, and offend nobody."
-      on.click={session.toggle_trial(custom.belief.deed)}
+      on.click={plan.toggle_trial(custom.belief.deed)}
     >
       "Test"
     </button>

@@ -2,8 +2,8 @@
 import ../calendar { deed_year, keeper_count }
 import ../century { Century }
 import ../gauges { enough_water, top_level }
-import ../session { WorksNumber }
 import ../stories
+import ../works_numbers { WorksNumber }
 import ./help { Help }
 import ./sharing { CopyLink }
 

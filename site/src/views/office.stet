@@ -1,6 +1,9 @@
 // The screen on which the century is played.
+import ../keys
 import ../picture/scene { Scene }
-import ../session { WorksNumber }
+import ../plan
+import ../session
+import ../works_numbers { WorksNumber }
 import ./handbook { Handbook }
 import ./handover { Handover, Jottings }
 import ./letter { Arrival, Letter }
@@ -14,7 +17,7 @@ import ./trouble { TroubleCard }
 action take_keys() {
   skip if running
 
-  session.take_keys()
+  keys.give_to(session.game.keeper())
   await next_draw()
   Window.focus("desk")
   Window.scroll("html", 0, 0)
@@ -32,8 +35,8 @@ pub view Office(works: WorksNumber) {
           <div class="window">
             <Scene
               game={session.game}
-              is_turning={session.is_valve_turning}
-              on.grip={session.toggle_valve()}
+              is_turning={plan.is_valve_turning(session.game)}
+              on.grip={plan.toggle_valve(session.game)}
             />
           </div>
           <Report/>
@@ -51,7 +54,7 @@ pub view Office(works: WorksNumber) {
         <Logbook game={session.game}/>
       </div>
     </main>
-    if session.is_arriving and not sharing.is_asking {
+    if keys.is_arriving(session.game) and not sharing.is_asking {
       <Arrival note={@note} keeper={@keeper} on.close={take_keys()}/>
     }
   </div>

@@ -4,7 +4,8 @@ import router
 import widgets/dialog
 import widgets/toasts
 import ../links
-import ../session { WorksNumber }
+import ../session
+import ../works_numbers { WorksNumber }
 
 const no_works = "That link doesn’t name a works."
 

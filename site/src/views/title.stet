@@ -1,7 +1,8 @@
 // The first screen.
 import ../century { Century }
 import ../picture/scene { Scene }
-import ../session { WorksNumber, most_works }
+import ../session
+import ../works_numbers { WorksNumber, most_works }
 
 pub view Title() {
   var is_turning = false

@@ -5,13 +5,14 @@ import ../customs { Belief, Custom }
 import ../events { Deed, Trouble, Turn }
 import ../orders
 import ../phrases
+import ../plan
 import ../session
 import ../stories
 import ../theories { Forecast }
 import ./symbols { Changes, deed_icon }
 
 fn planned(trouble: Trouble, response: Deed) -> Turn {
-  session.orders_with(response).carried_out(trouble, session.game.lore.handbook())
+  plan.orders_with(response).carried_out(trouble, session.game.lore.handbook())
 }
 
 fn defied_by(trouble: Trouble, response: Deed) -> List<Custom> {
@@ -35,18 +36,18 @@ pub view TroubleCard(trouble: Trouble) {
   <section class="paper trouble" aria-label="This year’s trouble">
     <header>
       <h2>"{deed_year(session.game.turn())}: {stories.headline(trouble)}"</h2>
-      <label class="valve-switch" class.on={session.turns_valve}>
+      <label class="valve-switch" class.on={plan.turns_valve}>
         <input
           type="checkbox"
           role="switch"
-          checked={session.turns_valve}
-          on.change={session.toggle_valve()}
+          checked={plan.turns_valve}
+          on.change={plan.toggle_valve(session.game)}
         />
         "Turn the valve as well"
       </label>
     </header>
     <p class="telling">{stories.telling(trouble, @keeper, @term.has(trouble))}</p>
-    if session.on_trial is some(custom) { <Trial belief={custom.belief}/> }
+    if plan.on_trial(session.game) is some(custom) { <Trial belief={custom.belief}/> }
     if not @always_defied.is_empty() or not @always_forecast.is_empty() {
       <p class="shared">
         <small>"Whichever you choose:"</small>
@@ -83,7 +84,7 @@ view Trial(belief: Belief) {
 // The figures are for the whole order, including the valve and any trial. The words leave out
 // what has been said of all three responses.
 view Response(trouble: Trouble, deed: Deed, always_defied: [Custom], always_forecast: [Forecast]) {
-  live cost = session.orders_with(deed).cost(trouble, session.game.lore.handbook())
+  live cost = plan.orders_with(deed).cost(trouble, session.game.lore.handbook())
   live shortfall = session.game.gauges.shortfall(@cost.plus(session.game.gauges.upkeep()))
 
   <button class="plain response" id="response-{deed.name}" on.click={session.meet(deed)}>
