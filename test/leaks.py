@@ -55,7 +55,7 @@ LEAKS = {
             "session",
             None,
             "pub fn floods(deed: Deed) -> Bool {\n"
-            "  century.replay(@works else 1, @save.moves + [Move.meet(plan.orders_with(deed))])"
+            "  century.replay(@works else 1, saving.save.moves + [Move.meet(plan.orders_with(deed))])"
             ".gauges.water < 9\n}",
         ),
         outline("session.floods(deed)"),

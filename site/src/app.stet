@@ -6,6 +6,7 @@ import ./century { Century }
 import ./journal
 import ./links
 import ./plumbing { Plumbing }
+import ./saving
 import ./session
 import ./views/ending { Ending }
 import ./views/office { Office }
@@ -15,8 +16,8 @@ import ./views/title { Title }
 with Copier = BrowserCopier {}
 
 // No control, on any screen, erases a century or any of its moves without asking.
-claim before session.replace_save(seen, next) {
-  session.loses_nothing(seen, next) or dialog.confirm returned true
+claim before saving.save_century_then_lines(seen, next, _) {
+  saving.loses_nothing(seen, next) or dialog.confirm returned true
 }
 
 // Nothing is ever copied but a link, which is made from only an address and a works number.
@@ -42,7 +43,7 @@ view Page() {
     match session.works {
       none => <Title/>
       some(works) if session.game.dig_up() is some(dig) => {
-        <Ending key={session.save} dig={dig} works={works}/>
+        <Ending key={saving.save} dig={dig} works={works}/>
       }
       some(works) => <Office works={works}/>
     }

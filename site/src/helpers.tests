@@ -15,7 +15,7 @@ import ./notes { Note }
 import ./orders { Orders }
 import ./phrases
 import ./plumbing { Delay, Plumbing }
-import ./session { Save }
+import ./saving { Save }
 import ./theories { Theory }
 import ./works_numbers { WorksNumber }
 

@@ -1,3 +1,4 @@
+import json
 import test_tabs { css, open_tab }
 import ./helpers {
   Stop, busy_century, choose, draft_lines, first_term, moves_until, open_game, readings, save_of,

@@ -4,7 +4,7 @@ import widgets/dialog
 import ../century { Dig }
 import ../epilogue
 import ../events { Sign }
-import ../session
+import ../saving
 import ../works_numbers { WorksNumber }
 import ./ancestry { Ancestry }
 import ./letter { Letter }
@@ -49,25 +49,25 @@ pub view Ending(dig: Dig, works: WorksNumber) {
 const loss = "Its notes, its customs and this ending will be lost."
 
 fn ask_to_leave() {
-  seen = copy session.save
+  seen = copy saving.save
   is_sure = await dialog.confirm(
     "Erase this century, and keep another works?",
     detail: loss,
     accept: "Erase it",
     is_destructive: true,
   )
-  if is_sure { session.abandon(seen) }
+  if is_sure { saving.abandon(seen) }
 }
 
 fn ask_to_begin_again(works: WorksNumber) {
-  seen = copy session.save
+  seen = copy saving.save
   is_sure = await dialog.confirm(
     "Erase this century, and keep these works again?",
     detail: loss,
     accept: "Erase it and begin again",
     is_destructive: true,
   )
-  if is_sure { session.begin_over(seen, works) }
+  if is_sure { saving.begin_over(seen, works) }
 }
 
 view Laws(dig: Dig) {

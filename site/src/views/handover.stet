@@ -7,6 +7,7 @@ import ../journal
 import ../lore { would_last }
 import ../notes { longest_line }
 import ../phrases { listed, rule, sentence }
+import ../saving
 import ../session
 import ../stories
 import ../theories { Theory }
@@ -68,7 +69,7 @@ view Lines() {
           aria-describedby={if excess > 0 { some("excess-{position}") } else { none }}
           autocomplete="off"
           value={line}
-          on.input={draft.write(position, value)}
+          on.input={saving.write_line(position, value)}
         />
         if excess > 0 {
           <small class="excess" id="excess-{position}">"{excess.with_commas()} over"</small>
@@ -77,7 +78,7 @@ view Lines() {
           class="ghost icon small"
           aria-label="Rub out line {position + 1}"
           disabled={line.is_empty()}
-          on.click={draft.write(position, "")}
+          on.click={saving.write_line(position, "")}
         >
           <Icon name={icons.eraser}/>
         </button>

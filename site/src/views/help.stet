@@ -4,6 +4,7 @@ import ../century { thanks_for_a_line }
 import ../customs { Stage, least_confidence }
 import ../gauges { enough_water }
 import ../orders { trial_fee }
+import ../saving
 import ../session
 import ../theories { most_theories, stake }
 
@@ -27,14 +28,14 @@ pub view Help() {
 }
 
 fn ask_to_start_over() {
-  seen = copy session.save
+  seen = copy saving.save
   is_sure = await dialog.confirm(
     "Abandon this century?",
     detail: "Its notes and customs will be lost, and you won’t learn what the valve did.",
     accept: "Abandon it",
     is_destructive: true,
   )
-  if is_sure { session.abandon(seen) }
+  if is_sure { saving.abandon(seen) }
 }
 
 view Rules() {

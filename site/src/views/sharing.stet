@@ -4,6 +4,7 @@ import router
 import widgets/dialog
 import widgets/toasts
 import ../links
+import ../saving
 import ../session
 import ../works_numbers { WorksNumber }
 
@@ -31,13 +32,13 @@ pub live is_asking = begin_linked.running
 action begin_linked(works: WorksNumber) {
   skip if running
 
-  seen = copy session.save
-  if seen == session.new_save(works) { return }
+  seen = copy saving.save
+  if seen == saving.new_save(works) { return }
 
   loss = match seen.works {
     some(kept) => "You have a century at works no. {kept}. Its notes and customs will be lost."
-    none if session.is_unreadable => "A saved century couldn’t be read. This one will replace it."
-    none => return session.begin(works)
+    none if saving.is_unreadable => "A saved century couldn’t be read. This one will replace it."
+    none => return saving.begin(works)
   }
 
   is_sure = await dialog.confirm(
@@ -47,7 +48,7 @@ action begin_linked(works: WorksNumber) {
     decline: "Keep my century",
     is_destructive: true,
   )
-  if is_sure { session.begin_over(seen, works) }
+  if is_sure { saving.begin_over(seen, works) }
 }
 
 // This stands before the clipboard so that a test can have the browser refuse.

@@ -1,7 +1,7 @@
 // The first screen.
 import ../century { Century }
 import ../picture/scene { Scene }
-import ../session
+import ../saving
 import ../works_numbers { WorksNumber, most_works }
 
 pub view Title() {
@@ -15,7 +15,7 @@ pub view Title() {
       <p class="dates">"Borough Waterworks · 1900–2000"</p>
       <h1>"Do Not Touch the " <em>"Valve"</em></h1>
     </hgroup>
-    if session.is_unreadable {
+    if saving.is_unreadable {
       <p class="unreadable" role="alert">
         "A saved century couldn’t be read. Beginning a new one will replace it."
       </p>
@@ -42,7 +42,7 @@ pub view Title() {
           }
         </strong>
       </p>
-      <form on.submit={session.begin(@works else return)}>
+      <form on.submit={saving.begin(@works else return)}>
         <button class="primary" disabled={@works is none}>"Begin the century"</button>
         <label>"Works no." <input inputmode="numeric" value={edit @works}/></label>
         <small>

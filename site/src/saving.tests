@@ -2,7 +2,6 @@ import random
 import test_tabs { BrowserTab, css, open_tab, wait }
 import ./century
 import ./helpers { draft_lines, first_term, open_game, write_note }
-import ./session { Save }
 import ./stories
 
 with test_tabs
@@ -109,9 +108,9 @@ fn decide(tab: BrowserTab) {
 
 // The works and the keeper that a reload would bring back.
 fn saved_desk(tab: BrowserTab) -> List<Text> {
-  save = json.decode<Save>(tab.stored(:local, "century") else panic("nothing is saved"))
-  works = save.works else panic("no century is saved")
-  keeper = century.replay(works, save.moves).keeper()
+  stored = json.decode<Save>(tab.stored(:local, "century") else panic("nothing is saved"))
+  works = stored.works else panic("no century is saved")
+  keeper = century.replay(works, stored.moves).keeper()
   ["{stories.keeper_name(keeper)}, keeper {keeper + 1} of 10", "Works no. {works}"]
 }
 
