@@ -9,6 +9,7 @@ import ./plumbing { Plumbing }
 import ./saving
 import ./session
 import ./views/ending { Ending }
+import ./views/erasing
 import ./views/office { Office }
 import ./views/sharing { BrowserCopier, Copier }
 import ./views/title { Title }
@@ -19,6 +20,10 @@ with Copier = BrowserCopier {}
 claim before saving.save_century_then_lines(seen, next, _) {
   saving.loses_nothing(seen, next) or dialog.confirm returned true
 }
+
+// Only `ask_to_erase` erases, since it takes care that the answer is about the century that goes.
+claim never uses saving.abandon except [erasing.ask_to_erase]
+claim never uses saving.begin_over except [erasing.ask_to_erase, saving.begin]
 
 // Nothing is ever copied but a link, which is made from only an address and a works number.
 claim before Copier.write(link) {

@@ -1,12 +1,11 @@
 // The last screen, on which the works are dug up.
 import extra/data_table
-import widgets/dialog
 import ../century { Dig }
 import ../epilogue
 import ../events { Sign }
-import ../saving
 import ../works_numbers { WorksNumber }
 import ./ancestry { Ancestry }
+import ./erasing { ask_to_erase }
 import ./letter { Letter }
 import ./sharing { CopyLink }
 
@@ -49,25 +48,16 @@ pub view Ending(dig: Dig, works: WorksNumber) {
 const loss = "Its notes, its customs and this ending will be lost."
 
 fn ask_to_leave() {
-  seen = copy saving.save
-  is_sure = await dialog.confirm(
-    "Erase this century, and keep another works?",
-    detail: loss,
-    accept: "Erase it",
-    is_destructive: true,
-  )
-  if is_sure { saving.abandon(seen) }
+  await ask_to_erase("Erase this century, and keep another works?", loss: loss, accept: "Erase it")
 }
 
 fn ask_to_begin_again(works: WorksNumber) {
-  seen = copy saving.save
-  is_sure = await dialog.confirm(
+  await ask_to_erase(
     "Erase this century, and keep these works again?",
-    detail: loss,
+    loss: loss,
     accept: "Erase it and begin again",
-    is_destructive: true,
+    next: works,
   )
-  if is_sure { saving.begin_over(seen, works) }
 }
 
 view Laws(dig: Dig) {

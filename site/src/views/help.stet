@@ -4,9 +4,9 @@ import ../century { thanks_for_a_line }
 import ../customs { Stage, least_confidence }
 import ../gauges { enough_water }
 import ../orders { trial_fee }
-import ../saving
 import ../session
 import ../theories { most_theories, stake }
+import ./erasing { ask_to_erase }
 
 pub view Help() {
   var is_open = false
@@ -28,14 +28,11 @@ pub view Help() {
 }
 
 fn ask_to_start_over() {
-  seen = copy saving.save
-  is_sure = await dialog.confirm(
+  await ask_to_erase(
     "Abandon this century?",
-    detail: "Its notes and customs will be lost, and you won’t learn what the valve did.",
+    loss: "Its notes and customs will be lost, and you won’t learn what the valve did.",
     accept: "Abandon it",
-    is_destructive: true,
   )
-  if is_sure { saving.abandon(seen) }
 }
 
 view Rules() {

@@ -7,6 +7,7 @@ import ../links
 import ../saving
 import ../session
 import ../works_numbers { WorksNumber }
+import ./erasing { ask_to_erase }
 
 const no_works = "That link doesn’t name a works."
 
@@ -32,23 +33,21 @@ pub live is_asking = begin_linked.running
 action begin_linked(works: WorksNumber) {
   skip if running
 
-  seen = copy saving.save
-  if seen == saving.new_save(works) { return }
+  if saving.save == saving.new_save(works) { return }
 
-  loss = match seen.works {
+  loss = match session.works {
     some(kept) => "You have a century at works no. {kept}. Its notes and customs will be lost."
     none if saving.is_unreadable => "A saved century couldn’t be read. This one will replace it."
     none => return saving.begin(works)
   }
 
-  is_sure = await dialog.confirm(
+  await ask_to_erase(
     "Erase your century, and begin works no. {works}?",
-    detail: loss,
+    loss: loss,
     accept: "Erase it and begin",
     decline: "Keep my century",
-    is_destructive: true,
+    next: works,
   )
-  if is_sure { saving.begin_over(seen, works) }
 }
 
 // This stands before the clipboard so that a test can have the browser refuse.
