@@ -16,6 +16,9 @@ pub fn sign_year(turn: Int) -> Int { deed_year(turn) + 1 }
 // A sign shows in the second year of its turn, so a pipe takes an odd number of years.
 pub fn years_for(delay: Int) -> Int { sign_year(delay) - deed_year(0) }
 
+// A siphon runs from one showing of its sign to the next, so it takes an even number.
+pub fn years_between(period: Int) -> Int { sign_year(period) - sign_year(0) }
+
 // The staff are numbered in the order that they're hired. The eldest retires with each keeper.
 pub fn is_on_crew(member: Int, keeper: Int) -> Bool { keeper <= member < keeper + crew_size }
 

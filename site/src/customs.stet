@@ -131,6 +131,9 @@ pub spec fn price_of(custom: Custom) -> Int {
   if percent < 60 { 1 } else if percent < 75 { 2 } else { 4 }
 }
 
+// The ending numbers the customs from 1, in the order that they were adopted.
+pub fn Custom.number(self) -> Int { @id + 1 }
+
 pub fn Custom.is_standing(self) -> Bool { @fate == :standing }
 
 pub fn Custom.confidence(self) -> Int {

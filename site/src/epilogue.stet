@@ -1,16 +1,13 @@
 // The ending's findings, put into sentences.
 import fields
-import ./calendar { deed_year, sign_year, years_for }
+import ./calendar { deed_year, sign_year, years_between, years_for }
 import ./century { Dig }
 import ./customs { Custom }
 import ./events { Deed, Sign }
-import ./phrases { capitalized, listed }
+import ./phrases { capitalized, doing, listed, noun }
 import ./plumbing { Plumbing }
 import ./reckoning
 import ./stories { keeper_name, staff_name }
-
-fn noun(sign: Sign) -> Str { phrases.of_sign(sign).noun }
-fn doing(deed: Deed) -> Str { phrases.of_deed(deed).doing }
 
 // What a deed really brings, as in "eels after 5 years".
 pub fn true_effects(plumbing: Plumbing, deed: Deed) -> List<Text> {
@@ -43,13 +40,13 @@ pub table town_name(people: Int) -> Str {
   else            => "a spa city"
 }
 
-pub data LawRow { sign: Text, cause: Text, timing: Text, seen: Int, theories: Text }
+pub data LawRow { sign: Text, cause: Text, timing: Text, seen: Int, put_down_to: Text }
 pub LawRow is fields.Fields
 
 pub fn law_row(dig: Dig, sign: Sign) -> LawRow {
   (cause, timing) = match dig.plumbing.law(sign) {
     :pipe(deed, delay) => (capitalized(doing(deed)), "{years_for(delay)} years later")
-    :siphon(period) => (Text("A forgotten siphon"), "Every {2 * period} years")
+    :siphon(period) => (Text("A forgotten siphon"), "Every {years_between(period)} years")
   }
 
   var suspects = List<Text>()
@@ -64,7 +61,7 @@ pub fn law_row(dig: Dig, sign: Sign) -> LawRow {
     cause,
     timing,
     seen: dig.lore.turns.count(turn => turn.signs.has(sign)),
-    theories: if suspects.is_empty() { "Nothing" } else { capitalized(listed(suspects)) },
+    put_down_to: if suspects.is_empty() { "Nothing" } else { capitalized(listed(suspects)) },
   }
 }
 
@@ -102,7 +99,7 @@ pub fn descent(dig: Dig, custom: Custom) -> Text? {
     "came of obeying"
   }
 
-  "It {relation} no. {parent.id + 1}, “{phrases.rule(parent.belief)}”"
+  "It {relation} no. {parent.number()}, “{phrases.rule(parent.belief)}”"
 }
 
 pub fn explanation(dig: Dig, custom: Custom) -> Text {

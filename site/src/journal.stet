@@ -1,10 +1,10 @@
 // What a keeper can learn in their own term, put into sentences. None of it reaches the next keeper
 // unless it's written in the note.
-import ./calendar { deed_year, first_turn_of, sign_year }
+import ./calendar { deed_year, first_turn_of, sign_year, years_between }
 import ./century { Century }
 import ./customs { Custom, confidence, stage_at }
 import ./events { Sign, Turn }
-import ./phrases { listed, rule }
+import ./phrases { doing, listed, noun, rule }
 import ./plumbing { Delay }
 import ./stories { staff_name }
 import ./theories { Forecast, Theory }
@@ -17,7 +17,7 @@ pub fn logbook(game: Century) -> List<Entry> {
   var entries = List<Entry>()
   for turn in first_turn_of(game.keeper())..game.turn() {
     past = game.lore.turns[turn]
-    deeds = listed(past.deeds.map(deed => Text(phrases.of_deed(deed).done)))
+    deeds = listed(past.deeds.map(deed => Text(phrases.done(deed))))
     entries.push(Entry { turn, deeds: "I {deeds}.", signs: past.signs })
   }
 
@@ -27,14 +27,11 @@ pub fn logbook(game: Century) -> List<Entry> {
 // The analyst is never wrong, but gives only a year. The deed has to be looked up or remembered.
 pub fn finding(game: Century) -> Text? {
   match try game.finding() {
-    :recurs(sample, period) => {
-      noun = phrases.of_sign(sample.sign).noun
-      "Analyst: expect {noun} every {2 * period} years, whatever you do."
-    }
-    :dated(sample, caused) => {
-      noun = phrases.of_sign(sample.sign).noun
-      "Analyst: whatever brought {noun} in {sign_year(sample.turn)} was done in {deed_year(caused)}."
-    }
+    :recurs(sample, period) =>
+      "Analyst: expect {noun(sample.sign)} every {years_between(period)} years, whatever you do."
+    :dated(sample, caused) =>
+      "Analyst: whatever brought {noun(sample.sign)} in {sign_year(sample.turn)} was done in "
+        + "{deed_year(caused)}."
   }
 }
 
@@ -101,9 +98,8 @@ pub fn gossip(game: Century) -> List<Text> {
 fn remark(custom: Custom, latest: Turn) -> Text? {
   quoted = "“{rule(custom.belief)}”"
   if custom.until == custom.born + 1 {
-    doing = phrases.of_deed(custom.belief.deed).doing
-    theory = "{doing} {phrases.supposed_effect(custom.belief)}"
-    return "{staff_name(custom.witness)} is sure that {theory}. New custom: {quoted}"
+    belief = "{doing(custom.belief.deed)} {phrases.supposed_effect(custom.belief)}"
+    return "{staff_name(custom.witness)} is sure that {belief}. New custom: {quoted}"
   }
 
   if custom.fate == :disproved { return "Failed once too often, and given up: {quoted}" }

@@ -43,7 +43,7 @@ test "the logbook and the analyst's finding leave with their keeper" {
 }
 
 test "the longest logbook entry fits on a line of the note" {
-  lengths = Deed.all.map(deed => phrases.of_deed(deed).done.size).sorted().reversed()
+  lengths = Deed.all.map(deed => phrases.done(deed).size).sorted().reversed()
   expect "In 1900 I turned the valve,  and .".size + lengths[0] + lengths[1] <= longest_line
 }
 

@@ -213,7 +213,7 @@ fn noticed(turn: Turn, past: [Turn], customs: [Custom]) -> Belief? {
 fn witness_of(belief: Belief, turn: Int, edition: Edition) -> Int {
   watch = on_watch(turn)
   missed_the_sign = belief.link == :wards_off and not is_on_crew(watch, keeper_at(turn - 1))
-  if missed_the_sign and edition != :first { watch - 1 } else { watch }
+  if missed_the_sign and edition.witness_must_see_sign() { watch - 1 } else { watch }
 }
 
 fn has_room_for(deed: Deed, customs: [Custom]) -> Bool {

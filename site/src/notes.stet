@@ -55,7 +55,7 @@ pub fn states(line: Str, belief: Belief, edition: Edition) -> Bool {
 // The theory whose sentence is the whole line, read as leniently as a rule is.
 pub fn theory_in(line: Str) -> Theory? {
   said = gist(single_spaced(line))
-  deed = try Deed.all.first_where(deed => said.starts_with(phrases.of_deed(deed).doing))
+  deed = try Deed.all.first_where(deed => said.starts_with(phrases.doing(deed)))
   theories.about(deed).first_where(theory => gist(phrases.sentence(theory)) == said)
 }
 

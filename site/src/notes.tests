@@ -40,8 +40,7 @@ test "each wording states its own rule and no other, though older editions take 
   opening = each("Always", "Never", "Do not", "Don't", "Don’t")
   gap = each(" ", "  ", "     ")
   is_taboo = opening != "Always"
-  orders =
-    Deed.all.map(deed => (deed, phrases.of_deed(deed).order)) + [(Deed.valve, "touch the valve")]
+  orders = Deed.all.map(deed => (deed, phrases.order(deed))) + [(Deed.valve, "touch the valve")]
   for (deed, order) in orders {
     plain = "{opening} {order}"
     is_rule = plain != "Always touch the valve"

@@ -4,12 +4,16 @@ import ./customs { Belief }
 import ./events { Deed, Sign }
 import ./theories { Theory }
 
-// `order` follows "Always" or "Never", and `done` follows "I".
-pub data DeedWords { order: Str, done: Str, doing: Str }
+// `order` follows "Always" or "Never", `done` follows "I", and `doing` is a sentence's subject.
+pub fn order(deed: Deed) -> Str { of_deed(deed).order }
+pub fn done(deed: Deed) -> Str { of_deed(deed).done }
+pub fn doing(deed: Deed) -> Str { of_deed(deed).doing }
+
+data DeedWords { order: Str, done: Str, doing: Str }
 
 fn deed_words(order: Str, done: Str, doing: Str) -> DeedWords { DeedWords { order, done, doing } }
 
-pub table of_deed(deed: Deed) -> DeedWords {
+table of_deed(deed: Deed) -> DeedWords {
   :valve   => deed_words("turn the valve", "turned the valve", "turning the valve")
   :relay   => deed_words("relay the main", "relaid the main", "relaying the main")
   :clamp   => deed_words("clamp the leak", "clamped the leak", "clamping the leak")
@@ -25,11 +29,15 @@ pub table of_deed(deed: Deed) -> DeedWords {
   :ice     => deed_words("make ice for sale", "made ice for sale", "making ice")
 }
 
-pub data SignWords { noun: Str, news: Str }
+// `noun` follows "brings", and `news` is the sentence that reports the sign.
+pub fn noun(sign: Sign) -> Str { of_sign(sign).noun }
+pub fn news(sign: Sign) -> Str { of_sign(sign).news }
+
+data SignWords { noun: Str, news: Str }
 
 fn sign_words(noun: Str, news: Str) -> SignWords { SignWords { noun, news } }
 
-pub table of_sign(sign: Sign) -> SignWords {
+table of_sign(sign: Sign) -> SignWords {
   :knocking  => sign_words("the knocking", "The pipes knocked all night.")
   :rust      => sign_words("brown water", "Every tap in town ran brown.")
   :flood     => sign_words("the flood", "The cellar flooded waist deep.")
@@ -42,28 +50,28 @@ pub table of_sign(sign: Sign) -> SignWords {
 // A custom as it's written in the handbook, and in a note that preserves it.
 pub fn rule(belief: Belief) -> Text {
   if belief.deed == :valve and belief.is_taboo() { return "Do not touch the valve." }
-  "{if belief.is_taboo() { "Never" } else { "Always" }} {of_deed(belief.deed).order}."
+  "{if belief.is_taboo() { "Never" } else { "Always" }} {order(belief.deed)}."
 }
 
 // Every way in which a keeper might word the rule.
 pub fn wordings(belief: Belief) -> List<Text> {
   if not belief.is_taboo() { return [rule(belief)] }
 
-  var orders: List<Str> = [of_deed(belief.deed).order]
+  var orders: List<Str> = [order(belief.deed)]
   if belief.deed == :valve { orders.push("touch the valve") }
   ["Never", "Do not", "Don't", "Don’t"].flat_map(ban => orders.map(order => "{ban} {order}."))
 }
 
 // What the staff think that the deed does, as in "brings eels".
 pub fn supposed_effect(belief: Belief) -> Text {
-  noun = of_sign(belief.sign).noun
-  if belief.link == :brings { "brings {noun}" } else { "keeps {noun} away" }
+  sign = noun(belief.sign)
+  if belief.link == :brings { "brings {sign}" } else { "keeps {sign} away" }
 }
 
 // A theory as it's shown, and as it's written in a note that hands it down.
 pub fn sentence(theory: Theory) -> Text {
-  doing = capitalized(of_deed(theory.deed).doing)
-  "{doing} brings {of_sign(theory.sign).noun} after {years_for(theory.delay)} years."
+  deed = capitalized(doing(theory.deed))
+  "{deed} brings {noun(theory.sign)} after {years_for(theory.delay)} years."
 }
 
 // What the staff do about a custom once it has become a ritual.

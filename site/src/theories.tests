@@ -150,8 +150,7 @@ fn Model.lose(edit self, sentence: Str) {
 
 fn Model.live_through(edit self, turn: Turn, year: Int) -> Int {
   for sentence in @held {
-    is_done =
-      turn.deeds.any(deed => sentence.lower_ascii().starts_with(phrases.of_deed(deed).doing))
+    is_done = turn.deeds.any(deed => sentence.lower_ascii().starts_with(phrases.doing(deed)))
     wait =
       [5, 7, 9].first_where(years => sentence.contains("{years}")) else panic("it has no delay")
     if is_done and year + wait <= 1999 { @open.push((sentence, year + wait)) }
@@ -159,8 +158,7 @@ fn Model.live_through(edit self, turn: Turn, year: Int) -> Int {
 
   var goodwill = 0
   for (sentence, _) in @open.filter(((_, due)) => due == year + 1) {
-    has_shown =
-      turn.signs.any(sign => sentence.contains("brings {phrases.of_sign(sign).noun} after"))
+    has_shown = turn.signs.any(sign => sentence.contains("brings {phrases.noun(sign)} after"))
     goodwill += if has_shown { 2 } else { -2 }
     if not has_shown { @lose(sentence) }
   }

@@ -1,6 +1,6 @@
 // The true plumbing, as the lost drawings would have shown it.
 import icons { Icon }
-import ../calendar { deed_year, first_turn_of, keeper_count, years_for }
+import ../calendar { deed_year, first_turn_of, keeper_count, years_between, years_for }
 import ../century { Dig }
 import ../events { Deed, Sign }
 import ../phrases { capitalized }
@@ -38,7 +38,7 @@ pub view Blueprint(dig: Dig) {
 view Inlet(deed: Deed, is_live: Bool) {
   <g class="inlet" class.dead={not is_live} transform="translate(0 {deed_y(deed)})">
     <g transform="translate(14 -9)"><Icon name={deed_icon(deed)} width="18" height="18"/></g>
-    <text x="38" y="5">{capitalized(phrases.of_deed(deed).order)}</text>
+    <text x="38" y="5">{capitalized(phrases.order(deed))}</text>
     if not is_live {
       <path class="guide" d="M{left} 0H{right}"/>
       <path class="stub" d="M{left - 22} 0h11m0-7v14"/>
@@ -58,13 +58,15 @@ view Outlet(plumbing: Plumbing, sign: Sign, is_proved: Bool) {
       :siphon(period) => {
         <text class="siphon" x="38" y={@y + 5}>"Nobody: a siphon"</text>
         <Pipe path="M{left - 30} {@y + 12}v-20a7 7 0 0 1 14 0v8H{sign_x - 14}"/>
-        <text class="timing" x={sign_x + 20} y={@y + 14}>"every {2 * period} years"</text>
+        <text class="timing" x={sign_x + 20} y={@y + 14}>
+          "every {years_between(period)} years"
+        </text>
       }
     }
     <g transform="translate({sign_x - 7} {@y - 10})">
       <Icon name={sign_icon(sign)} width="20" height="20"/>
     </g>
-    <text class="sign" x={sign_x + 20} y={@y - 1}>{capitalized(phrases.of_sign(sign).noun)}</text>
+    <text class="sign" x={sign_x + 20} y={@y - 1}>{capitalized(phrases.noun(sign))}</text>
     if is_proved {
       <g class="seal" transform="translate({sheet.width - 20} {@y})">
         <circle r="11"/>

@@ -40,7 +40,7 @@ pub view Tracing(dig: Dig, selected: Size?, on.select: Size) {
       class="life {custom.stage().name}"
       class.traced={@family.has(custom.id)}
       class.selected={selected == custom.id}
-      id="life-{custom.id + 1}"
+      id="life-{custom.number()}"
       role="presentation"
       on.click={on.select(custom.id)}
     >
@@ -74,7 +74,7 @@ view Life(custom: Custom, heirs: [Int]) {
     />
   }
   <circle class="pin" cx={birth_x(custom)} cy={@y} r="9.5"/>
-  <text x={birth_x(custom)} y={@y + 4}>"{custom.id + 1}"</text>
+  <text x={birth_x(custom)} y={@y + 4}>"{custom.number()}"</text>
 }
 
 // The link that the staff imagined, and the one that really ran to their coincidence.

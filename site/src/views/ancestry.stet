@@ -97,7 +97,7 @@ view Story(dig: Dig, custom: Custom) {
   live verdict = reckoning.verdict(custom.belief, dig.plumbing)
 
   <section class="paper story" aria-label="The chosen custom" aria-live="polite">
-    <h2>"{custom.id + 1}. {rule(custom.belief)}"</h2>
+    <h2>"{custom.number()}. {rule(custom.belief)}"</h2>
     <p>{epilogue.origin(custom)}</p>
     if epilogue.descent(dig, custom) is some(descent) { <p>{descent}</p> }
     <p>{epilogue.career(dig, custom)}</p>
@@ -145,7 +145,7 @@ view FamilyTree(customs: [Custom], selected: Size?, on.select: Size) {
     >
       for position in @tree.shown.rows {
         row = @tree.row(position)
-        <FamilyRow tree={@tree} row={row} custom={customs[custom_id(row.id)]}/>
+        <FamilyRow tree={@tree} row={row} customs={customs}/>
       }
     </div>
   </section>
@@ -162,12 +162,12 @@ fn scroll_within(box_id: Str, row_id: Str) {
 // Any further, and a row would have no room for its words. A deeper one names its parent instead.
 const deepest_indent = 3
 
-view FamilyRow(tree: tree_view.tree, row: tree_view.Row, custom: Custom) {
+view FamilyRow(tree: tree_view.tree, row: tree_view.Row, customs: [Custom]) {
   <tree_view.TreeRow tree={tree} row={row} style.--indent={min(row.depth, deepest_indent)}>
     <tree_view.Label row={row}/>
-    if row.depth > deepest_indent and custom.parent is some(parent) {
+    if row.depth > deepest_indent and customs[custom_id(row.id)].parent is some(parent) {
       " "
-      <small class="parent">"from no. {parent + 1}"</small>
+      <small class="parent">"from no. {customs[parent].number()}"</small>
     }
   </tree_view.TreeRow>
 }
@@ -177,7 +177,7 @@ fn custom_id(row_id: Str) -> Size { Size(row_id.to_int() else panic("a row's id 
 fn branch(custom: Custom) -> trees.Item {
   trees.Item {
     id: "{custom.id}",
-    label: "{custom.id + 1}. {rule(custom.belief)}",
+    label: "{custom.number()}. {rule(custom.belief)}",
     detail: "{sign_year(custom.born)}",
     starts_open: true,
   }

@@ -66,7 +66,7 @@ view Laws(dig: Dig) {
     data_table.column("cause", "True cause", sortable: false, width: 220),
     data_table.column("timing", "When", sortable: false, width: 150),
     data_table.column("seen", "Times seen", width: 130, numeric: true),
-    data_table.column("theories", "Put down to", sortable: false),
+    data_table.column("put_down_to", "Put down to", sortable: false),
   ]
   live rows = Sign.all.map(sign => epilogue.law_row(dig, sign))
   live table = data_table.table(@rows, row => row.sign, @columns, is_paged: false)

@@ -30,7 +30,7 @@ view Entry(custom: Custom) {
   <li class="custom {@stage.name}" id="custom-{custom.belief.deed.name}">
     <h3><Icon name={deed_icon(custom.belief.deed)}/>{rule(custom.belief)}</h3>
     <p class="aside reason">
-      "{phrases.capitalized(phrases.of_deed(custom.belief.deed).doing)} "
+      "{phrases.capitalized(phrases.doing(custom.belief.deed))} "
       "{phrases.supposed_effect(custom.belief)}"
       if keeper_at(custom.born) == session.game.keeper() {
         ", as {staff_name(custom.witness)} saw in {sign_year(custom.born)}."

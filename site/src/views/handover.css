@@ -9,7 +9,7 @@ input { flex: 1; min-width: 0; padding-inline: 0.2rem; border: 0; background: no
 .leaving { display: flex; gap: 1rem; align-items: center; justify-content: space-between; min-height: 3.6rem }
 .leaving button { flex: none; font-size: 1.05rem }
 
-.bequest { color: var(--blue-ink) }
+.theory-fate { color: var(--blue-ink) }
 
 .suggestions { display: flex; flex-wrap: wrap; gap: 0.3rem }
 .suggestions h3 { flex: 1 1 100% }

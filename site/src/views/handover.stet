@@ -122,7 +122,7 @@ view Theories(fate: Str, theories: [Theory]) {
   live quoted = theories.map(theory => "“{sentence(theory)}”")
 
   if not theories.is_empty() {
-    <p class="bequest">
+    <p class="theory-fate">
       <b>"{theories.size.with_noun("theory", "theories")} {fate}: "</b>
       {listed(@quoted)}
     </p>

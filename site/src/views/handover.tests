@@ -260,15 +260,16 @@ const knocking = "Clamping the leak brings the knocking after 5 years."
 test "the desk offers the keeper's theories, and says which will be handed down and which lost" {
   eels = "Making ice brings eels after 9 years."
   tab = open_game(first_term() + [take_up(:clamp, :knocking, 5)])
-  expect tab.texts(css(".bequest")) == ["1 theory will be lost: “{knocking}”"]
+  expect tab.texts(css(".theory-fate")) == ["1 theory will be lost: “{knocking}”"]
   tab.type("Line 1", eels)
-  expect tab.texts(css(".bequest"))
+  expect tab.texts(css(".theory-fate"))
     == ["1 theory will be handed down: “{eels}”", "1 theory will be lost: “{knocking}”"]
 
   tab.click(css(".suggestions button", text: knocking))
   tab.type("Line 3", knocking)
   expect draft_lines(tab) == [eels, knocking, knocking]
-  expect tab.texts(css(".bequest")) == ["2 theories will be handed down: “{eels}” and “{knocking}”"]
+  expect tab.texts(css(".theory-fate"))
+    == ["2 theories will be handed down: “{eels}” and “{knocking}”"]
   tab.click("Leave the note")
   tab.click("Take the keys")
   expect tab.texts(css(".theory")) == [eels, knocking] and readings(tab)[2] == "13"
@@ -281,7 +282,7 @@ test "a theory that's typed by hand is handed down only if it's the whole line" 
   )
   tab = open_game(first_term()[..4] + [take_up(:clamp, :knocking, 5)] + first_term()[4..])
   write_note(tab, [line, "b", "c"])
-  expect tab.texts(css(".bequest")) == ["1 theory will be {fate}: “{knocking}”"]
+  expect tab.texts(css(".theory-fate")) == ["1 theory will be {fate}: “{knocking}”"]
   tab.click("Leave the note")
   tab.click("Take the keys")
   expect tab.texts(css(".theory, .awaited")) == held and readings(tab)[2] == "13"

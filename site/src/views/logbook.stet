@@ -18,7 +18,7 @@ pub view Logbook(game: Century) {
           <li class="sign" class.welcome={sign.is_welcome}>
             <b>"{sign_year(entry.turn)} "</b>
             <span>
-              <Icon name={sign_icon(sign)}/>{phrases.capitalized(phrases.of_sign(sign).noun)}
+              <Icon name={sign_icon(sign)}/>{phrases.capitalized(phrases.noun(sign))}
             </span>
             <Offers sign={sign} offered={journal.explanations(game, sign, entry.turn)}/>
           </li>
@@ -37,11 +37,7 @@ pub view Logbook(game: Century) {
 
 view Offers(sign: Sign, offered: [Theory]) {
   if not offered.is_empty() {
-    <div
-      class="offers"
-      role="group"
-      aria-label="Theories that would explain {phrases.of_sign(sign).noun}"
-    >
+    <div class="offers" role="group" aria-label="Theories that would explain {phrases.noun(sign)}">
       for theory in offered key phrases.sentence(theory) {
         is_held = session.game.stakes.held.has(theory)
         <button
@@ -52,7 +48,7 @@ view Offers(sign: Sign, offered: [Theory]) {
           on.click={session.take_up(theory)}
         >
           <Icon name={if is_held { icons.check } else { icons.lightbulb }}/>
-          "{phrases.capitalized(phrases.of_deed(theory.deed).doing)}, {years_for(theory.delay)} years"
+          "{phrases.capitalized(phrases.doing(theory.deed))}, {years_for(theory.delay)} years"
         </button>
       }
     </div>

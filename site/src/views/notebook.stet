@@ -59,13 +59,13 @@ view Parts() {
     <form on.submit={session.take_up(@theory)}>
       <select class="deed" aria-label="Deed" value={edit @deed}>
         for choice in Deed.all {
-          <option value={choice.name}>{capitalized(phrases.of_deed(choice).doing)}</option>
+          <option value={choice.name}>{capitalized(phrases.doing(choice))}</option>
         }
       </select>
       "brings"
       <select aria-label="Sign" value={edit @sign}>
         for choice in Sign.all {
-          <option value={choice.name}>{phrases.of_sign(choice).noun}</option>
+          <option value={choice.name}>{phrases.noun(choice)}</option>
         }
       </select>
       "after"

@@ -71,7 +71,7 @@ fn make_by_hand(tab: BrowserTab, move: Move) {
       tab.click(css("#custom-{deed.name} .drop"))
       tab.click("Strike it out")
     }
-    :analyze(sign) => tab.click("Ask the analyst about {phrases.of_sign(sign).noun}")
+    :analyze(sign) => tab.click("Ask the analyst about {phrases.noun(sign)}")
     :hand_over(note) => {
       for position, line in note.lines { tab.type("Line {position + 1}", line) }
       tab.click("Leave the note")
@@ -116,7 +116,7 @@ fn expect_handbook(tab: BrowserTab, game: Century) {
 fn expect_report(tab: BrowserTab, game: Century) {
   term = game.lore.turns[5 * game.keeper()..]
   signs = term.last()?.signs else []
-  expect tab.texts(css(".happening strong")) == signs.map(sign => Text(phrases.of_sign(sign).news))
+  expect tab.texts(css(".happening strong")) == signs.map(sign => Text(phrases.news(sign)))
   expect tab.count(css(".logbook li")) == term.sum(turn => 1 + turn.signs.size)
 
   is_fresh = not term.is_empty() and game.samples.last()?.turn == game.turn() - 1

@@ -40,12 +40,12 @@ pub view Report() {
 view Happening(sign: Sign) {
   <div class="happening" class.welcome={sign.is_welcome} class.unwelcome={not sign.is_welcome}>
     <Icon name={sign_icon(sign)}/>
-    <strong>{phrases.of_sign(sign).news}</strong>
+    <strong>{phrases.news(sign)}</strong>
     <Changes effect={sign.effect()}/>
     if session.game.can_analyze(sign) {
       <button
         class="small end"
-        aria-label="Ask the analyst about {phrases.of_sign(sign).noun}"
+        aria-label="Ask the analyst about {phrases.noun(sign)}"
         on.click={session.analyze(sign)}
       >
         <Icon name={icons.microscope}/>

@@ -3,7 +3,7 @@ import ../helpers { choose, first_term, hand_over, meet, open_game, readings, ta
 
 with test_tabs
 
-test "the report has the sign, its cost and the staff's theory" {
+test "the report has the sign, its cost and the staff's belief" {
   tab = open_game(first_term()[..1])
   expect tab.texts(css(".happening strong")) == ["There were eels in the mains."]
   expect tab.texts(css(".happening .change")) == ["−2 water"] and tab.count(css(".eel")) > 0

@@ -73,11 +73,11 @@ view Trial(belief: Belief) {
   <p class="trial">
     <b>"On trial: “{phrases.rule(belief)}” "</b>
     if belief.link == :brings {
-      "You will {phrases.of_deed(belief.deed).order} on purpose, whatever else you choose, "
+      "You will {phrases.order(belief.deed)} on purpose, whatever else you choose, "
     } else {
       "You may do without it this year, "
     }
-    "and the staff will watch for {phrases.of_sign(belief.sign).noun}."
+    "and the staff will watch for {phrases.noun(belief.sign)}."
   </p>
 }
 
@@ -90,7 +90,7 @@ view Response(trouble: Trouble, deed: Deed, always_defied: [Custom], always_fore
   <button class="plain response" id="response-{deed.name}" on.click={session.meet(deed)}>
     <strong>
       <Icon name={deed_icon(deed)}/>
-      {phrases.capitalized(phrases.of_deed(deed).order)}
+      {phrases.capitalized(phrases.order(deed))}
     </strong>
     <Changes effect={@cost}/>
     <Defiances customs={defied_by(trouble, deed).filter(custom => not always_defied.has(custom))}/>
@@ -111,7 +111,7 @@ view Defiances(customs: [Custom]) {
 
 view Forecasts(made: [Forecast]) {
   live signs = made.map(forecast => {
-    "{phrases.of_sign(forecast.theory.sign).noun} in {sign_year(forecast.due())}"
+    "{phrases.noun(forecast.theory.sign)} in {sign_year(forecast.due())}"
   })
 
   if not made.is_empty() {
