@@ -85,6 +85,8 @@ pub fn theory_rows(dig: Dig) -> List<TheoryRow> {
   })
 }
 
+pub fn title(custom: Custom) -> Text { "{custom.number()}. {phrases.rule(custom.belief)}" }
+
 pub fn origin(custom: Custom) -> Text {
   belief = custom.belief
   "In {sign_year(custom.born)}, {staff_name(custom.witness)} decided that {doing(belief.deed)} "

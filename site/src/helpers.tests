@@ -260,3 +260,6 @@ pub fn press_pointer(tab: BrowserTab) {
   tab.pointer_down()
   tab.pointer_up()
 }
+
+// The row that's chosen in the ending's family tree.
+pub const chosen_row = css("[role=treeitem][aria-selected=true]")

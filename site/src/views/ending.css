@@ -1,3 +1,4 @@
+/* `frame_margin` in drawing.stet counts the padding at the sides. */
 .ending { display: grid; grid-template-columns: minmax(0, 1fr); gap: 1.25rem; max-width: 88rem; margin: auto; padding: 1.25rem 1rem 3rem }
 header { display: grid; gap: 0.3rem; justify-items: center; text-align: center }
 .dates { color: var(--brass); font-size: 0.85rem; letter-spacing: 0.2em; text-transform: uppercase }
