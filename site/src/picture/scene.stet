@@ -5,6 +5,9 @@ import ./cellar { Earth, Floodwater, Valve, Vault }
 import ./landscape { Landscape }
 import ./shrine { Congregation, Shrine }
 
+pub const width = 800
+pub const height = 380
+
 pub view Scene(game: Century, is_turning: Bool, on.grip) {
   live year = deed_year(game.turn())
   live signs = game.lore.turns.last()?.signs else []
@@ -12,7 +15,7 @@ pub view Scene(game: Century, is_turning: Bool, on.grip) {
 
   <svg
     class="scene"
-    viewBox="0 0 800 380"
+    viewBox="0 0 {width} {height}"
     role="img"
     aria-label="The works and its valve in {@year}"
   >

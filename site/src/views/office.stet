@@ -31,7 +31,11 @@ pub view Office(works: WorksNumber) {
     <Masthead game={session.game} works={works}/>
     <main>
       <div class="desk" id="desk" tabindex="-1">
-        <div class="foreground">
+        <div
+          class="foreground"
+          style.--picture-width={scene.width}
+          style.--picture-height={scene.height}
+        >
           <div class="window">
             <Scene
               game={session.game}
