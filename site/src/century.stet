@@ -1,5 +1,6 @@
 // One game, from the first keeper to the last. Only `play` changes it. This is the one module that
 // can see the plumbing before the ending.
+part promises
 part secrecy
 
 import json { Json }
@@ -166,172 +167,17 @@ pub fn Century.dig_up(self) -> Dig? {
   }
 }
 
-// A turn costs its response, any trial's fee and each custom that it defies, and brings the
-// springs, the rates, whatever its signs do and what its forecasts win or lose.
-spec fn is_charged(
-  before: Gauges,
-  after: Gauges,
-  response: Deed,
-  turn: Turn,
-  handbook: [Custom],
-  winnings: Int,
-) -> Bool {
-  fee = if turn.tested is none { 0 } else { 2 }
-  defiance = handbook.sum(custom => penalty(custom, turn))
-  is_settled(
-    before,
-    after,
-    response.water + turn.signs.sum(sign => sign.water) + 2 - before.people / 5000,
-    response.money + turn.signs.sum(sign => sign.money) + 1 - fee,
-    response.goodwill + turn.signs.sum(sign => sign.goodwill) - defiance + winnings,
-  )
-}
-
-spec fn is_customary(deed: Deed?, customs: [Custom]) -> Bool {
-  any custom in customs { custom.fate == :standing and custom.belief.deed == deed }
-}
-
-// Makes a move if the rules allow it now, and returns whether they did.
+// Makes a move if the rules allow it now, and returns whether they did. promises.stet has all that
+// each move promises.
 pub fn Century.play(edit self, move: Move) -> Bool {
-  claim identical(@plumbing, old @plumbing)
   claim if not result { identical(self, old self) }
-  claim @lore.turns.size >= old @lore.turns.size
-  claim @lore.turns[..old @lore.turns.size] == old @lore.turns
-
-  // No keeper is ever stuck, any standing custom can be tried, and what's recorded is what they
-  // ordered.
-  claim if move is :meet(given) {
-    result
-      == (old @phase() is :trouble(trouble)
-        and given.response.trouble == trouble
-        and (given.trial is none or is_customary(given.trial, old @lore.customs)))
-  }
-
-  claim if result and move is :meet(given) {
-    @turn() == old @turn() + 1
-      and @lore.turns[old @turn()].deeds.has(given.response)
-      and @lore.turns[old @turn()].trouble == @troubles[old @turn()]
-  }
-
-  claim if move is :hand_over(note) {
-    result == (old @phase() == :handover)
-      and if result { @notes == old @notes + [note] and @inherited_note() == note }
-  } else {
-    @notes == old @notes
-  }
-
-  // The staff watch every turn. No other move adds a turn or a custom.
-  claim if result and move is :meet(_) {
-    has_watched(old @lore, @lore, @lore.turns[old @turn()])
-  } else {
-    @turn() == old @turn() and @lore.customs.size == old @lore.customs.size
-  }
-
-  claim if move is :analyze(_) { @lore == old @lore }
-
-  claim if result and move is :drop(deed) {
-    every id, custom in old @lore.customs {
-      @lore.customs[id]
-        == if custom.fate == :standing and custom.belief.deed == deed {
-          Custom { ..custom, fate: :dropped }
-        } else {
-          custom
-        }
-    }
-  }
-
-  claim if result and move is :hand_over(note) {
-    every id, custom in old @lore.customs {
-      @lore.customs[id] == after_handover(
-        custom,
-        note.lines.any(line => notes.states(line, custom.belief, @lore.edition)),
-        @keeper(),
-      )
-    }
-  }
-
-  // Orders and drops are paid for, and the analyst is free.
-  claim if result and move is :meet(given) {
-    is_as_ordered(@lore.turns[old @turn()], given, old @lore.handbook())
-      and is_charged(
-        old @gauges,
-        @gauges,
-        given.response,
-        @lore.turns[old @turn()],
-        old @lore.handbook(),
-        (old @stakes.forecasts).sum(
-          forecast => payout(forecast, @lore.turns[old @turn()], old @turn())
-        ),
-      )
-  }
-
-  claim if move is :drop(deed) and old @lore.custom_about(deed) is some(custom) {
-    result == (old @phase() != :ended and old @gauges.goodwill >= price_of(custom))
-      and if result {
-        @gauges == Gauges { ..old @gauges, goodwill: old @gauges.goodwill - price_of(custom) }
-      }
-  }
-
-  claim if result and move is :drop(deed) { is_customary(deed, old @lore.customs) }
-  claim if move is :analyze(_) { @gauges == old @gauges }
-
-  // A note earns 2 goodwill for each standing custom that it states, and moves no other gauge.
-  claim if result and move is :hand_over(note) {
-    stated = (old @lore.handbook()).count(
-      custom => note.lines.any(line => notes.states(line, custom.belief, @lore.edition))
-    )
-    @gauges == Gauges { ..old @gauges, goodwill: min(20, old @gauges.goodwill + 2 * stated) }
-  }
-
-  // The analyst takes any sign of the keeper's own latest turn, if she's had none from them yet.
-  claim if move is :analyze(sign) {
-    result
-      == (old @turn() > 5 * old @keeper()
-        and @lore.turns[old @turn() - 1].signs.has(sign)
-        and every sample in old @samples { sample.turn / 5 != old @keeper() })
-  }
-
-  // The analyst gets a sample only when she's asked, and it's the sign that she was asked about.
-  claim if result and move is :analyze(sign) {
-    @samples == old @samples + [Sample { sign, turn: @turn() - 1 }]
-  } else {
-    @samples == old @samples
-  }
-
-  // A keeper may change their theories for nothing, and the staff take no notice.
-  claim if move is :take_up(_) | :withdraw(_) { @lore == old @lore and @gauges == old @gauges }
-
-  claim if move is :take_up(theory) {
-    result
-        == (@lore.edition == :fourth
-          and old @phase() != :ended
-          and old @stakes.held.size < 3
-          and not old @stakes.held.has(theory))
-      and if result { @stakes.held == old @stakes.held + [theory] }
-  }
-
-  claim if move is :withdraw(theory) {
-    result == (old @phase() != :ended and old @stakes.held.has(theory))
-      and if result {
-        @stakes.held == (old @stakes.held).filter(other => other != theory)
-      }
-  }
-
-  claim if move is :drop(_) | :analyze(_) { @stakes == old @stakes }
-
-  // The successor holds what the note states, whatever its writer held.
-  claim if result and move is :hand_over(note) {
-    every theory: Theory {
-      @stakes.held.has(theory)
-        == (@lore.edition == :fourth and any line in note.lines { notes.theory_in(line) == theory })
-    }
-  }
-
-  // Only a turn makes or settles a forecast.
-  claim if result and move is :meet(_) {
-    has_followed(old @stakes, @stakes, @lore.turns[old @turn()], old @turn())
-  } else {
-    only_lapses(old @stakes, @stakes)
+  claim match move {
+    :meet(given) => promise_of_meet(given, old self, self, result)
+    :drop(deed) => promise_of_drop(deed, old self, self, result)
+    :analyze(sign) => promise_of_analyze(sign, old self, self, result)
+    :hand_over(note) => promise_of_hand_over(note, old self, self, result)
+    :take_up(theory) => promise_of_take_up(theory, old self, self, result)
+    :withdraw(theory) => promise_of_withdraw(theory, old self, self, result)
   }
 
   match move {
@@ -437,13 +283,11 @@ fn Century.withdraw(edit self, theory: Theory) -> Bool {
 pub fn Century.preserved_by(self, lines: [Text]) -> List<Deed> {
   claim every custom in @lore.customs {
     if custom.fate == :standing {
-      result.has(custom.belief.deed)
-        == lines.any(line => notes.states(line, custom.belief, @lore.edition))
+      result.has(custom.belief.deed) == is_stated(custom, lines, @lore.edition)
     }
   }
 
-  claim result.size == @lore.handbook()
-    .count(custom => lines.any(line => notes.states(line, custom.belief, @lore.edition)))
+  claim result.size == @lore.handbook().count(custom => is_stated(custom, lines, @lore.edition))
 
   // A deed stands for its custom, since it has only one.
   prove every one in @lore.handbook() {
