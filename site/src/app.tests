@@ -3,7 +3,7 @@ import ./editions { Edition }
 import ./events { Deed }
 import ./helpers {
   Stop, choose, first_term, hand_over, meet, open_game, readings, save_of, whole_century,
-  whole_century_until,
+  whole_century_until, write_note,
 }
 
 with test_tabs
@@ -184,7 +184,7 @@ test "a century that was begun before theories has none anywhere" {
   is_new = edition == :fourth
   lines: List<Text> = ["Turning the valve brings brown water after 5 years.", "b", "c"]
   tab = open_game(first_term(), edition: edition)
-  for position, line in lines { tab.type("Line {position + 1}", line) }
+  write_note(tab, lines)
   expect speaks_of_theories(tab) == is_new
   tab.click("Leave the note")
   tab.click("Take the keys")
@@ -234,7 +234,7 @@ test "a whole century can be played by hand, and every note reaches its keeper" 
     }
 
     lines = [1, 2, 3].map(line => "Line {line} from keeper {keeper}")
-    for position, line in lines { tab.type("Line {position + 1}", line) }
+    write_note(tab, lines)
 
     // The last note leads to the ending, which has tests of its own.
     if keeper == 9 { break }

@@ -7,7 +7,7 @@
 import codec
 import json
 import sha256
-import test_tabs { BrowserTab, css, open_tab, wait }
+import test_tabs { BoundingBox, BrowserTab, css, open_tab, wait }
 import ./century { Century, Move }
 import ./editions { Edition, latest_edition }
 import ./events { Deed, Sign }
@@ -226,10 +226,18 @@ pub fn choose(tab: BrowserTab, deed: Deed) {
   wait(1s)
 }
 
+// Meets the year's trouble with its first response, whatever that is.
+pub fn decide(tab: BrowserTab) {
+  tab.click(css(".response:first-child"))
+  wait(1s)
+}
+
 // What's in the fields of the keeper's own note.
 pub fn draft_lines(tab: BrowserTab) -> List<Text> {
   [1, 2, 3].map(line => tab.value("Line {line}"))
 }
+
+pub const three_words: List<Text> = ["one", "two", "three"]
 
 pub fn write_note(tab: BrowserTab, lines: [Text]) {
   for position, line in lines { tab.type("Line {position + 1}", line) }
@@ -249,10 +257,17 @@ pub fn readings(tab: BrowserTab) -> List<Text> { tab.texts(css(".gauges dd")) }
 // How far down the page is scrolled.
 pub fn scrolled(tab: BrowserTab) -> F64 { -tab.bounding_box(css("html")).y }
 
-// Whether all of an element is inside a window of this height, to the nearest pixel.
-pub fn is_in_view(tab: BrowserTab, target: Str, height: Int) -> Bool {
-  box = tab.bounding_box(target)
-  box.y > -1.0 and box.y + box.height < F64(height) + 1.0
+// Whether all of one box lies in another, to the nearest pixel.
+pub fn lies_in(inner: BoundingBox, outer: BoundingBox) -> Bool {
+  inner.x > outer.x - 1.0
+    and inner.y > outer.y - 1.0
+    and inner.x + inner.width < outer.x + outer.width + 1.0
+    and inner.y + inner.height < outer.y + outer.height + 1.0
+}
+
+// All that's in view in a window of this size.
+pub fn window_of(width: Int, height: Int) -> BoundingBox {
+  BoundingBox { x: 0.0, y: 0.0, width: F64(width), height: F64(height) }
 }
 
 // Presses wherever the pointer is, whatever has come under it.

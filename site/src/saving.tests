@@ -1,12 +1,11 @@
 import random
-import test_tabs { BrowserTab, css, open_tab, wait }
+import test_tabs { BrowserTab, css, open_tab }
 import ./century
-import ./helpers { draft_lines, first_term, open_game, write_note }
+import ./helpers { decide, draft_lines, first_term, open_game, three_words, write_note }
 import ./stories
 
 with test_tabs
 
-const three_words: List<Text> = ["one", "two", "three"]
 const blank: List<Text> = ["", "", ""]
 const warning = "Your changes couldn't be saved on this device."
 
@@ -99,11 +98,6 @@ fn take_step(tab: BrowserTab, step: Step, number: Int) {
   }
 
   if tab.is_visible("Take the keys") { tab.click("Take the keys") }
-}
-
-fn decide(tab: BrowserTab) {
-  tab.click(css(".response:first-child"))
-  wait(1s)
 }
 
 // The works and the keeper that a reload would bring back.

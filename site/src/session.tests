@@ -2,7 +2,7 @@ import json
 import test_tabs { css, open_tab }
 import ./helpers {
   Stop, busy_century, choose, draft_lines, first_term, moves_until, open_game, readings, save_of,
-  saved_moves, whole_century, whole_century_until,
+  saved_moves, whole_century, whole_century_until, write_note,
 }
 
 with test_tabs
@@ -45,7 +45,7 @@ test "a century that was begun under the first edition is played out under it" {
     `{"works":90,"moves":` + json.encode(moves_until(:desk(2000), moves)) + "}",
   )
   tab.reload()
-  for line in 1..=3 { tab.type("Line {line}", "Last words {line}") }
+  write_note(tab, ["Last words 1", "Last words 2", "Last words 3"])
   tab.click("Leave the note")
   tab.reload()
   expect tab.count(css(".letter")) == 11
@@ -94,7 +94,7 @@ test "a tab that missed another's move catches up, and doesn't answer a trouble 
 
 test "a note that another tab has left isn't replaced, or followed by a second" {
   tab = open_game(first_term())
-  for line in 1..=3 { tab.type("Line {line}", "Too late") }
+  write_note(tab, ["Too late", "Too late", "Too late"])
   moves = first_term() + [helpers.hand_over(["a", "b", "c"])]
   tab.store(:local, "century", save_of(moves), is_heard: false)
   tab.click("Leave the note")
@@ -111,7 +111,7 @@ test "two tabs write one note, and the successor finds it in both" {
   for tab in [first, second] {
     expect tab.texts(css("dialog .letter li")) == ["From one", "From the other", "From one again"]
     tab.click("Take the keys")
-    expect [1, 2, 3].all(line => tab.value("Line {line}") == "")
+    expect draft_lines(tab) == ["", "", ""]
   }
 }
 
@@ -169,7 +169,7 @@ test "a rule isn't written over a line that another tab has just typed" {
 
 test "a note isn't left by a tab that missed its rewriting" {
   tab = open_game(first_term())
-  for line in 1..=3 { tab.type("Line {line}", "First thoughts") }
+  write_note(tab, ["First thoughts", "First thoughts", "First thoughts"])
   tab.store(:local, "draft", `{"lines":["a","b","c"]}`, is_heard: false)
   tab.click("Leave the note")
   expect saved_moves(tab) == first_term() and tab.value("Line 1") == "a"
@@ -179,7 +179,7 @@ test "a note isn't left by a tab that missed its rewriting" {
 
 test "a tab that missed the whole handover catches up with the successor" {
   tab = open_game(first_term())
-  for line in 1..=3 { tab.type("Line {line}", "Words {line}") }
+  write_note(tab, ["Words 1", "Words 2", "Words 3"])
   moves = first_term() + [helpers.hand_over(["Words 1", "Words 2", "Words 3"])]
   tab.store(:local, "century", save_of(moves), is_heard: false)
   tab.store(:local, "draft", `{"lines":["","",""]}`, is_heard: false)

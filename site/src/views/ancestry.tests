@@ -1,6 +1,6 @@
-import test_tabs { BoundingBox, BrowserTab, css, wait }
+import test_tabs { BrowserTab, css, wait }
 import ../helpers {
-  chosen_row, is_in_view, open_game, press_pointer, scrolled, valve_century, whole_century,
+  chosen_row, lies_in, open_game, press_pointer, scrolled, valve_century, whole_century, window_of,
 }
 
 with test_tabs
@@ -62,12 +62,8 @@ test "choosing a custom on a sideways phone's drawing leaves the page where it i
   expect tab.texts(chosen_row) == ["5. Always clamp the leak. 1909"]
 }
 
-fn is_inside(row: BoundingBox, tree: BoundingBox) -> Bool {
-  row.y > tree.y - 1.0 and row.y + row.height < tree.y + tree.height + 1.0
-}
-
 fn is_chosen_row_shown(tab: BrowserTab) -> Bool {
-  is_inside(tab.bounding_box(chosen_row), tab.bounding_box(css("[role=tree]")))
+  lies_in(tab.bounding_box(chosen_row), tab.bounding_box(css("[role=tree]")))
 }
 
 test "no choice on the drawing moves the page, and the story and the tree follow each one" {
@@ -102,6 +98,6 @@ test "the keys bring their row into view, in the tree and in the window" {
     tab.scroll_by(css(".story"), 0.0, -5000.0)
     tab.press(key)
     tab.press("enter")
-    expect is_chosen_row_shown(tab) and is_in_view(tab, chosen_row, 390)
+    expect is_chosen_row_shown(tab) and lies_in(tab.bounding_box(chosen_row), window_of(844, 390))
   }
 }

@@ -9,7 +9,7 @@ with test_tabs
 
 test "the last note ends the century, and the ending tells what the valve did" {
   tab = open_game(whole_century_until(:desk(2000)))
-  for line in 1..=3 { tab.type("Line {line}", "Last words {line}") }
+  write_note(tab, ["Last words 1", "Last words 2", "Last words 3"])
   tab.click("Leave the note")
   expect tab.texts(css("h1"))
     == ["The valve brings brown water after 5 years and a full tower after 9 years."]

@@ -2,8 +2,8 @@ import test_tabs { BrowserTab, css, wait }
 import ../editions { Edition }
 import ../events { Deed }
 import ../helpers {
-  choose, draft_lines, first_term, hand_over, is_in_view, meet, moves_until, open_game,
-  press_pointer, readings, saved_moves, scrolled, take_up, theorizing_century, write_note,
+  choose, draft_lines, first_term, hand_over, lies_in, meet, moves_until, open_game, press_pointer,
+  readings, saved_moves, scrolled, take_up, theorizing_century, three_words, window_of, write_note,
 }
 
 with test_tabs
@@ -44,7 +44,7 @@ const awkward_notes: List<List<Text>> = [
 test "nothing tidies a line on its way from the field to the successor" {
   lines = awkward_notes[each(0..awkward_notes.size)]
   tab = open_game(first_term())
-  for position, line in lines { tab.type("Line {position + 1}", line) }
+  write_note(tab, lines)
   tab.reload()
   expect draft_lines(tab) == lines
   tab.click("Leave the note")
@@ -290,7 +290,6 @@ test "a theory that's typed by hand is handed down only if it's the whole line" 
 }
 
 const windows = [(1366, 650), (1536, 730), (1366, 800), (390, 800)]
-const three_words: List<Text> = ["one", "two", "three"]
 
 // Ezra has written his note, and has only the leak to clamp. The page is at its top.
 fn before_the_last_decision(width: Int, height: Int) -> BrowserTab {
@@ -323,7 +322,8 @@ test "the analyst's button stays under the pointer after a term's last decision"
   expect draft_lines(tab) == three_words
   expect tab.texts(css(".report .finding"))
     == ["Analyst: whatever brought a full tower in 1909 was done in 1900."]
-  expect scrolled(tab) == 0.0 and is_in_view(tab, css(".handover h2"), height)
+  expect scrolled(tab) == 0.0
+    and lies_in(tab.bounding_box(css(".handover h2")), window_of(width, height))
 }
 
 test "a double click on a term's last decision erases nothing, and doesn't leave the note" {
@@ -336,7 +336,7 @@ test "a double click on a term's last decision erases nothing, and doesn't leave
   wait(2s)
   expect draft_lines(tab) == three_words and saved_moves(tab) == first_term()
   expect tab.texts(css(".handover h2")) == ["1910: Your ten years are up"]
-  expect is_in_view(tab, css(".handover h2"), height)
+  expect lies_in(tab.bounding_box(css(".handover h2")), window_of(width, height))
 }
 
 test "a term's last decision shows at once that it's over, wherever that leaves the desk" {
@@ -351,5 +351,5 @@ test "a term's last decision shows at once that it's over, wherever that leaves 
   response = css("#response-filters")
   tab.scroll_by(css(".year"), 0.0, tab.bounding_box(response).y - response_y)
   press_corner(tab, response)
-  expect is_in_view(tab, css(".handover hgroup"), height)
+  expect lies_in(tab.bounding_box(css(".handover hgroup")), window_of(width, height))
 }

@@ -2,7 +2,7 @@ import test_tabs { css, open_tab, wait }
 import ../century { Move }
 import ../helpers {
   choose, first_term, hand_over, meet, open_game, put_together, readings, saved_moves, take_up,
-  theory,
+  theory, write_note,
 }
 
 with test_tabs
@@ -80,7 +80,7 @@ test "the successor sees an inherited theory just as if it had no past" {
 test "the parts that one keeper picked aren't left for the next" {
   tab = open_game(first_term())
   put_together(tab, theory(:clamp, :flood, 9))
-  for line in 1..=3 { tab.type("Line {line}", "Nothing") }
+  write_note(tab, ["Nothing", "Nothing", "Nothing"])
   tab.click("Leave the note")
   tab.click("Take the keys")
   tab.click("Put one together")

@@ -4,7 +4,7 @@ import ../events { Deed, Turn }
 import ../gauges { Gauges }
 import ../helpers {
   busy_century, choose, meet, moves_until, open_game, put_together, readings, saved_moves,
-  theorizing_century,
+  theorizing_century, write_note,
 }
 import ../journal
 import ../phrases
@@ -73,7 +73,7 @@ fn make_by_hand(tab: BrowserTab, move: Move) {
     }
     :analyze(sign) => tab.click("Ask the analyst about {phrases.noun(sign)}")
     :hand_over(note) => {
-      for position, line in note.lines { tab.type("Line {position + 1}", line) }
+      write_note(tab, note.lines)
       tab.click("Leave the note")
       expect tab.texts(css("dialog .letter li")) == note.lines
       tab.click("Take the keys")

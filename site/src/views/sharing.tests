@@ -1,7 +1,8 @@
 import test_tabs { BrowserTab, css, open_tab, wait }
 import ../editions { Edition }
 import ../helpers {
-  Stop, choose, first_term, meet, open_game, readings, save_of, whole_century, whole_century_until,
+  Stop, choose, decide, first_term, meet, open_game, readings, save_of, whole_century,
+  whole_century_until,
 }
 import ../notes
 
@@ -184,11 +185,7 @@ test "a copied link has only the works number, and copying it changes nothing" {
   }
 
   tab.click("Take the keys")
-  for _ in 0..2 {
-    tab.click(css(".response:first-child"))
-    wait(1s)
-  }
-
+  for _ in 0..2 { decide(tab) }
   tab.type("Line 1", "Mind the eels")
   (dials, save) = (readings(tab), tab.stored(:local, "century"))
   expect copy_link(tab) == "/?works=417"

@@ -1,7 +1,7 @@
-import test_tabs { BoundingBox, BrowserTab, css }
+import test_tabs { BrowserTab, css }
 import ../helpers {
-  choose, first_term, hand_over, moves_until, open_game, take_up, theorizing_century, valve_century,
-  whole_century_until,
+  choose, first_term, hand_over, lies_in, moves_until, open_game, take_up, theorizing_century,
+  valve_century, whole_century_until,
 }
 
 with test_tabs
@@ -92,13 +92,6 @@ test "in a small window, the note lies over no part of the trouble" {
   }
 }
 
-fn contains(outer: BoundingBox, inner: BoundingBox) -> Bool {
-  inner.x > outer.x - 1.0
-    and inner.y > outer.y - 1.0
-    and inner.x + inner.width < outer.x + outer.width + 1.0
-    and inner.y + inner.height < outer.y + outer.height + 1.0
-}
-
 // The page's panels lie apart, and all of the trouble is inside its own, which is inside the page.
 fn expect_uncovered(tab: BrowserTab) {
   panels = tab.bounding_boxes(css(".office > header, .scene, main .paper"))
@@ -106,8 +99,8 @@ fn expect_uncovered(tab: BrowserTab) {
 
   trouble = tab.bounding_box(css(".trouble"))
   parts = tab.bounding_boxes(css(".trouble :is(h2, label, p, button, strong, small, .change)"))
-  expect parts.all(part => contains(trouble, part))
-  expect contains(tab.bounding_box(css(".desk")), trouble)
+  expect parts.all(part => lies_in(part, trouble))
+  expect lies_in(trouble, tab.bounding_box(css(".desk")))
   expect not tab.overflows_horizontally(css("html, .trouble, .response"))
 }
 
