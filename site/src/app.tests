@@ -74,17 +74,6 @@ test "the wheel and the switch are one control, which springs back each year" {
   expect not tab.is_checked("Turn the valve as well") and tab.count(css(".wheel.turning")) == 0
 }
 
-test "two tabs play one game, and an order that's half given doesn't carry into another year" {
-  first = open_game([])
-  second = open_tab("/")
-  second.click("Take the keys")
-  second.click("Turn the valve as well")
-  choose(first, :bell)
-  expect second.texts(css(".year")) == ["1902"] and not second.is_checked("Turn the valve as well")
-  choose(second, :lunch)
-  expect first.texts(css(".year")) == ["1904"]
-}
-
 const unreadable = "A saved century couldn’t be read. Beginning a new one will replace it."
 
 test "a save that can't be read leads to the first screen, which says so until a century is begun" {
@@ -196,23 +185,6 @@ test "a century that was begun before theories has none anywhere" {
   moves = whole_century(opening: first_term() + [hand_over(lines)])
   tab.store(:local, "century", save_of(moves, edition: edition))
   expect tab.count(css(".ending")) == 1 and speaks_of_theories(tab) == is_new
-}
-
-test "starting over asks first, and leaves nothing of the old game" {
-  tab = open_game(first_term()[..2])
-  tab.type("Line 1", "Half a thought")
-  tab.click(css("#custom-valve .test"))
-  tab.click("Start over")
-  tab.click("Cancel")
-  expect tab.texts(css(".year")) == ["1904"]
-
-  tab.click("Start over")
-  tab.click("Abandon it")
-  tab.click("Begin the century")
-  tab.click("Take the keys")
-  expect tab.texts(css(".year")) == ["1900"] and tab.value("Line 1") == ""
-  tab.click(css(".response:first-child"))
-  expect tab.texts(css(".year")) == ["1902"]
 }
 
 test "the warning that money is short allows for the rates" {

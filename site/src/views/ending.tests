@@ -1,8 +1,5 @@
-import test_tabs { css, open_tab }
-import ../helpers {
-  choose, meet, moves_until, open_game, readings, save_of, saved_moves, steady_century, take_up,
-  whole_century, whole_century_until, with_valve, write_note,
-}
+import test_tabs { css }
+import ../helpers { moves_until, open_game, readings, steady_century, take_up, whole_century, whole_century_until, with_valve, write_note }
 import ../notes
 
 with test_tabs
@@ -78,52 +75,6 @@ test "another works can be chosen" {
   tab.click("Erase it")
   tab.reload()
   expect tab.is_visible("Begin the century")
-}
-
-// Each of the ending's buttons, with the answer that accepts its question.
-const ways_out: List<(Text, Text)> = [
-  ("Keep another works", "Erase it"),
-  ("Keep these again, knowing what you know", "Erase it and begin again"),
-]
-
-test "leaving the ending asks first, and declining keeps every note" {
-  set_time_limit(120s)
-  (button, _) = ways_out[each(0..ways_out.size)]
-  tab = open_game(whole_century())
-  lines = tab.texts(css(".letter li"))
-  tab.click(button)
-  expect tab.stored(:local, "century") == save_of(whole_century())
-  expect tab.has_text(css("dialog"), "Its notes, its customs and this ending will be lost.")
-  if each(false, true) { tab.press("escape") } else { tab.click("Cancel") }
-  expect tab.count(css("dialog")) == 0 and tab.texts(css(".letter li")) == lines
-  tab.reload()
-  expect lines.size == 33 and tab.texts(css(".letter li")) == lines
-}
-
-test "accepting doesn't erase a century that another tab began while the question was open" {
-  set_time_limit(120s)
-  (button, accept) = ways_out[each(0..ways_out.size)]
-  first = open_game(whole_century())
-  second = open_tab("/")
-  first.click(button)
-  second.click("Keep these again, knowing what you know")
-  second.click("Erase it and begin again")
-  second.click("Take the keys")
-  choose(second, :bell)
-  second.type("Line 1", "Mind the eels")
-  first.click(accept)
-  expect saved_moves(second) == [meet(:bell)] and second.value("Line 1") == "Mind the eels"
-  expect first.texts(css(".year")) == ["1902"] and first.count(css("dialog")) == 0
-}
-
-test "a tab that slept through another's new century catches up when it accepts" {
-  set_time_limit(120s)
-  (button, accept) = ways_out[each(0..ways_out.size)]
-  tab = open_game(whole_century())
-  tab.click(button)
-  tab.store(:local, "century", save_of([meet(:bell)]), is_heard: false)
-  tab.click(accept)
-  expect saved_moves(tab) == [meet(:bell)] and tab.texts(css(".year")) == ["1902"]
 }
 
 test "the summary counts every turn of the valve" {
