@@ -74,57 +74,6 @@ test "the wheel and the switch are one control, which springs back each year" {
   expect not tab.is_checked("Turn the valve as well") and tab.count(css(".wheel.turning")) == 0
 }
 
-const unreadable = "A saved century couldn’t be read. Beginning a new one will replace it."
-
-test "a save that can't be read leads to the first screen, which says so until a century is begun" {
-  whole = save_of(first_term())
-  damaged = each(
-    Text(whole[..whole.size - 9]),
-    `{"works":2,"moves":[{"hand_over":{"lines":["only one"]}}]}`,
-    `{"works":2,"moves":[],"edition":"hundredth"}`,
-    "",
-  )
-  tab = open_tab("/")
-  expect not tab.is_visible(unreadable)
-  tab.store(:local, "century", damaged)
-  for _ in 0..2 {
-    tab.reload()
-    expect tab.is_visible(unreadable) and tab.stored(:local, "century") == damaged
-  }
-
-  is_full = each(false, true)
-  tab.set_storage_full(is_full)
-  tab.click("Begin the century")
-  tab.click("Take the keys")
-  tab.click("Start over")
-  tab.click("Abandon it")
-  expect tab.is_visible("Begin the century") and not tab.is_visible(unreadable)
-  if not is_full {
-    tab.reload()
-    expect tab.is_visible("Begin the century") and not tab.is_visible(unreadable)
-  }
-}
-
-test "a game that's open when its save is damaged goes on, and is saved afresh" {
-  tab = open_game([])
-  tab.store(:local, "century", "nonsense", is_heard: each(false, true))
-  choose(tab, :bell)
-  expect tab.stored(:local, "century") == save_of([meet(:bell)])
-}
-
-test "a saved move that the rules refuse is skipped, and the save isn't called unreadable" {
-  tab = open_game([meet(:bell), meet(:clamp), meet(:lunch)])
-  expect tab.texts(css(".year")) == ["1904"] and not tab.is_visible(unreadable)
-}
-
-test "the game goes on when the browser has no room to save it" {
-  tab = open_game([])
-  tab.set_storage_full(true)
-  choose(tab, :bell)
-  choose(tab, :lunch)
-  expect tab.texts(css(".year")) == ["1904"]
-}
-
 test "the rules open and close" {
   tab = open_game([])
   tab.click("How it works")

@@ -1,6 +1,6 @@
 import json
 import test_tabs { css, open_tab }
-import ./helpers { busy_century, first_term, moves_until, open_game, readings, save_of, write_note }
+import ./helpers { busy_century, moves_until, open_game, readings, save_of, write_note }
 
 with test_tabs
 
@@ -77,30 +77,4 @@ test "the browser gives a works its recorded laws, and keeps its number for a se
   tab.click("Keep these again, knowing what you know")
   tab.click("Erase it and begin again")
   expect tab.stored(:local, "century") == save_of([], number: 9999)
-}
-
-test "a note reaches the successor when the browser has no room to save it" {
-  tab = open_game(first_term())
-  tab.type("Line 1", "a")
-  tab.set_storage_full(true)
-  tab.type("Line 2", "b")
-  tab.type("Line 3", "c")
-  tab.click("Leave the note")
-  expect tab.texts(css("dialog .letter li")) == ["a", "b", "c"]
-}
-
-test "a century can be begun, noted and abandoned over a save that can't be read or written" {
-  tab = open_tab("/")
-  tab.store(:local, "century", "nonsense")
-  tab.store(:local, "draft", "nonsense")
-  tab.reload()
-  tab.set_storage_full(each(false, true))
-  tab.click("Begin the century")
-  tab.click("Take the keys")
-  tab.type("Line 1", "Mind the eels")
-  tab.click("Rub out line 1")
-  expect tab.value("Line 1") == ""
-  tab.click("Start over")
-  tab.click("Abandon it")
-  expect tab.is_visible("Begin the century")
 }

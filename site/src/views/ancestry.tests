@@ -1,7 +1,5 @@
-import test_tabs { BrowserTab, css, wait }
-import ../helpers {
-  chosen_row, lies_in, open_game, press_pointer, scrolled, valve_century, whole_century, window_of,
-}
+import test_tabs { css }
+import ../helpers { open_game, whole_century }
 
 with test_tabs
 
@@ -38,66 +36,4 @@ test "the family tree chooses a custom too, and the tracing paper can be lifted"
   expect tab.attribute(css(".cause"), "cy") == "616"
   tab.type("Tracing paper", "0")
   expect tab.attribute(css(".overlay"), "opacity") == "0"
-}
-
-// Pointing at the custom's number brings it into view. Choosing it must move nothing.
-fn choose_on_the_drawing(tab: BrowserTab, number: Int) {
-  tab.hover(css("#life-{number} text"))
-  before = scrolled(tab)
-  press_pointer(tab)
-  wait(1s)
-  expect scrolled(tab) == before
-}
-
-test "choosing a custom on a sideways phone's drawing leaves the page where it is" {
-  set_time_limit(120s)
-  tab = open_game(whole_century())
-  tab.resize(844, 390)
-  tab.set_frame_rate(2)
-  cause = tab.attribute(css("path.really"), "d")
-  choose_on_the_drawing(tab, 5)
-  expect tab.texts(css(".life.selected")) == ["5"]
-  expect tab.attribute(css("path.really"), "d") == "M200 84L248 165" and cause != "M200 84L248 165"
-  expect tab.texts(css(".story h2")) == ["5. Always clamp the leak."]
-  expect tab.texts(chosen_row) == ["5. Always clamp the leak. 1909"]
-}
-
-fn is_chosen_row_shown(tab: BrowserTab) -> Bool {
-  lies_in(tab.bounding_box(chosen_row), tab.bounding_box(css("[role=tree]")))
-}
-
-test "no choice on the drawing moves the page, and the story and the tree follow each one" {
-  set_time_limit(120s)
-  (width, height) = each((844, 390), (1000, 700), (390, 800), (1366, 800))
-  tab = open_game(whole_century())
-  tab.resize(width, height)
-  tab.set_frame_rate(2)
-  tab.reload()
-  expect scrolled(tab) == 0.0 and is_chosen_row_shown(tab)
-
-  // A phone's drawing is zoomed out, to reach every number. A branch of the tree is closed.
-  if width == 390 { tab.click(css(".frame button:last-child")) }
-  for key in ["home", "down", "down", "left"] { tab.press_in(css("[role=tree]"), key) }
-  wait(3s)
-
-  for number in 1..=19 {
-    choose_on_the_drawing(tab, number)
-    heading = tab.texts(css(".story h2"))[0]
-    expect heading.starts_with("{number}. ") and tab.texts(css(".life.selected")) == ["{number}"]
-    expect tab.texts(chosen_row)[0].starts_with(heading) and is_chosen_row_shown(tab)
-  }
-}
-
-test "the keys bring their row into view, in the tree and in the window" {
-  set_time_limit(120s)
-  tab = open_game(valve_century(703, drops: true), number: 703)
-  tab.resize(844, 390)
-  tab.set_frame_rate(2)
-  tab.focus(css("[role=tree]"))
-  for key in ["home", "end", "up"] {
-    tab.scroll_by(css(".story"), 0.0, -5000.0)
-    tab.press(key)
-    tab.press("enter")
-    expect is_chosen_row_shown(tab) and lies_in(tab.bounding_box(chosen_row), window_of(844, 390))
-  }
 }

@@ -1,5 +1,8 @@
 import test_tabs { css }
-import ../helpers { moves_until, open_game, readings, steady_century, take_up, whole_century, whole_century_until, with_valve, write_note }
+import ../helpers {
+  moves_until, open_game, readings, steady_century, take_up, whole_century, whole_century_until,
+  with_valve, write_note,
+}
 import ../notes
 
 with test_tabs

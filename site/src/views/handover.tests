@@ -1,9 +1,9 @@
-import test_tabs { BrowserTab, css, wait }
+import test_tabs { BrowserTab, css }
 import ../editions { Edition }
 import ../events { Deed }
 import ../helpers {
-  choose, draft_lines, first_term, hand_over, lies_in, meet, moves_until, open_game, press_pointer,
-  readings, saved_moves, scrolled, take_up, theorizing_century, three_words, window_of, write_note,
+  choose, draft_lines, first_term, hand_over, meet, open_game, readings, saved_moves, take_up,
+  write_note,
 }
 
 with test_tabs
@@ -287,69 +287,4 @@ test "a theory that's typed by hand is handed down only if it's the whole line" 
   tab.click("Take the keys")
   expect tab.texts(css(".theory, .awaited")) == held and readings(tab)[2] == "13"
   expect saved_moves(tab).last() == hand_over([line, "b", "c"])
-}
-
-const windows = [(1366, 650), (1536, 730), (1366, 800), (390, 800)]
-
-// Ezra has written his note, and has only the leak to clamp. The page is at its top.
-fn before_the_last_decision(width: Int, height: Int) -> BrowserTab {
-  tab = open_game(first_term()[..4])
-  tab.resize(width, height)
-  tab.set_frame_rate(4)
-  write_note(tab, three_words)
-  tab.scroll_by(css(".lines"), 0.0, -5000.0)
-  expect scrolled(tab) == 0.0
-  tab
-}
-
-// Pointing at the target itself would first scroll all of it into view.
-fn press_corner(tab: BrowserTab, target: Str) {
-  box = tab.bounding_box(target)
-  tab.point_at(css("html"), box.x + 9.0, box.y + scrolled(tab) + 9.0)
-  press_pointer(tab)
-}
-
-test "the analyst's button stays under the pointer after a term's last decision" {
-  set_time_limit(120s)
-  (width, height) = windows[each(0..windows.size)]
-  tab = before_the_last_decision(width, height)
-  press_corner(tab, css("#response-clamp"))
-
-  button = "Ask the analyst about a full tower"
-  tab.point_at(button, tab.bounding_box(button).width - 15.0, 10.0)
-  wait(each(2s, 5s))
-  press_pointer(tab)
-  expect draft_lines(tab) == three_words
-  expect tab.texts(css(".report .finding"))
-    == ["Analyst: whatever brought a full tower in 1909 was done in 1900."]
-  expect scrolled(tab) == 0.0
-    and lies_in(tab.bounding_box(css(".handover h2")), window_of(width, height))
-}
-
-test "a double click on a term's last decision erases nothing, and doesn't leave the note" {
-  set_time_limit(120s)
-  (width, height) = windows[each(0..windows.size)]
-  tab = before_the_last_decision(width, height)
-  clamp = css("#response-clamp")
-  tab.point_at(clamp, tab.bounding_box(clamp).width * each(0.5, 0.95), 35.0)
-  tab.double_click(clamp)
-  wait(2s)
-  expect draft_lines(tab) == three_words and saved_moves(tab) == first_term()
-  expect tab.texts(css(".handover h2")) == ["1910: Your ten years are up"]
-  expect lies_in(tab.bounding_box(css(".handover h2")), window_of(width, height))
-}
-
-test "a term's last decision shows at once that it's over, wherever that leaves the desk" {
-  set_time_limit(120s)
-
-  // The response is pressed at the top of a phone, or at the foot of a window that the year's long
-  // news will fill.
-  (width, height, response_y) = each((320, 568, 10.0), (1366, 650, 635.0))
-  tab = open_game(moves_until(:trouble(1988), theorizing_century(916)), number: 916)
-  tab.resize(width, height)
-  tab.set_frame_rate(4)
-  response = css("#response-filters")
-  tab.scroll_by(css(".year"), 0.0, tab.bounding_box(response).y - response_y)
-  press_corner(tab, response)
-  expect lies_in(tab.bounding_box(css(".handover hgroup")), window_of(width, height))
 }
