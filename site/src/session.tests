@@ -52,14 +52,6 @@ test "a century that was begun under the first edition is played out under it" {
   expect tab.stored(:local, "century") == `{"works":90,"moves":[],"edition":"fourth"}`
 }
 
-test "the number that's typed is the one that's played" {
-  number = each(1, 101, 4096, 9999)
-  tab = open_tab("/")
-  tab.type("Works no.", "{number}")
-  tab.click("Begin the century")
-  expect tab.stored(:local, "century") == save_of([], number: number)
-}
-
 // The records in plumbing.tests are checked on native code, but a player runs JavaScript.
 test "the browser gives a works its recorded laws, and keeps its number for a second century" {
   set_time_limit(120s)

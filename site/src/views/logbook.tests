@@ -3,6 +3,16 @@ import ../helpers { first_term, open_game, saved_moves, take_up }
 
 with test_tabs
 
+test "the logbook has each deed and sign in its own year, newest first" {
+  expect open_game(first_term()[..3]).texts(css(".logbook li")) == [
+    "1905 Brown water Turning the valve, 5 years Ringing the works bell, 5 years",
+    "1904 I drove the pumps.",
+    "1902 I served a long lunch.",
+    "1901 Eels",
+    "1900 I turned the valve and rang the works bell.",
+  ]
+}
+
 fn offers(tab: BrowserTab) -> List<Text> { tab.texts(css(".logbook .sign span, .offer")) }
 
 test "each sign offers the theories that would explain it, and fewer once it has been examined" {

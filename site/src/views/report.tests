@@ -14,16 +14,6 @@ test "the report has the sign, its cost and the staff's belief" {
   expect tab.is_visible("The pipes kept their own counsel.") and tab.count(css(".eel")) == 0
 }
 
-test "the logbook has each deed and sign in its own year, newest first" {
-  expect open_game(first_term()[..3]).texts(css(".logbook li")) == [
-    "1905 Brown water Turning the valve, 5 years Ringing the works bell, 5 years",
-    "1904 I drove the pumps.",
-    "1902 I served a long lunch.",
-    "1901 Eels",
-    "1900 I turned the valve and rang the works bell.",
-  ]
-}
-
 test "the analyst dates one sign, and won't come again" {
   tab = open_game(first_term()[..3])
   tab.click("Ask the analyst about brown water")

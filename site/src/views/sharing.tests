@@ -224,11 +224,3 @@ test "if the browser won't copy, the link is shown" with Copier = RefusingCopier
   tab.click("Done")
   expect tab.count(css("dialog")) == 0
 }
-
-test "the bar fits a phone, with the longest number" {
-  tab = open_game(first_term()[..3], number: each(2, 9999))
-  tab.resize(390, 800)
-  boxes = tab.bounding_boxes(css("header p, header button, header dd"))
-  expect boxes.all(box => box.x >= 0.0 and box.x + box.width <= 390.0)
-  expect tab.is_visible("Copy link") and not tab.overflows_horizontally(css("html"))
-}

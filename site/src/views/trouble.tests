@@ -1,10 +1,53 @@
-import test_tabs { BrowserTab, css }
+import test_tabs { BrowserTab, css, wait }
 import ../helpers {
-  choose, first_term, hand_over, lies_in, moves_until, open_game, take_up, theorizing_century,
-  valve_century, whole_century_until,
+  choose, first_term, hand_over, lies_in, meet, moves_until, open_game, readings, take_up,
+  theorizing_century, valve_century, whole_century_until,
 }
 
 with test_tabs
+
+test "a trouble that comes twice to one keeper is told differently the second time" {
+  tab = open_game(first_term()[..2])
+  expect tab.has_text(css(".telling"), "No rain since Easter.")
+  choose(tab, :pumps)
+  expect tab.has_text(css(".telling"), "Dry again.")
+}
+
+test "a double click gives one order" {
+  tab = open_game(first_term()[..2])
+  tab.double_click(css("#response-pumps"))
+  wait(1s)
+  expect tab.texts(css(".year")) == ["1906"]
+}
+
+test "the wheel and the switch are one control, which springs back each year" {
+  tab = open_game([])
+  tab.click(css(".valve"))
+  expect tab.is_checked("Turn the valve as well") and tab.count(css(".wheel.turning")) == 1
+  choose(tab, :bell)
+  expect not tab.is_checked("Turn the valve as well") and tab.count(css(".wheel.turning")) == 0
+}
+
+test "each response shows its whole cost, and the customs that it defies" {
+  tab = open_game(first_term()[..3])
+  expect tab.texts(css("#response-pumps .change")) == ["−3 money", "−1 goodwill"]
+  expect tab.texts(css(".defies")) == ["Defies “Never drive the pumps.” (costs 1)"]
+  tab.click("Turn the valve as well")
+  expect tab.texts(css("#response-pumps .change")) == ["−3 money", "−5 goodwill"]
+  expect tab.texts(css("#response-well .change")) == ["−1 water", "−6 goodwill"]
+  expect tab.texts(css(".shared .defies")) == ["Defies “Do not touch the valve.” (costs 4)"]
+  expect tab.texts(css(".response .defies")) == ["Defies “Never drive the pumps.” (costs 1)"]
+  choose(tab, :pumps)
+  expect readings(tab) == ["14", "6", "8", "4,900"]
+}
+
+test "the warning that money is short allows for the rates" {
+  // This leaves 2 money. Relaying costs 4, and the rates will bring in 1.
+  spending = [Deed.bell, :engine, :pumps, :pumps, :relay].map(meet)
+  tab = open_game(spending + [hand_over(["a", "b", "c"])])
+  expect readings(tab)[1] == "2"
+  expect tab.texts(css("#response-relay .short")) == ["You’re 1 short. The water pays."]
+}
 
 test "a defiance that only two responses share is said on each" {
   tab = open_game(first_term() + [hand_over(["a", "b", "c"])])
