@@ -25,6 +25,9 @@ claim before saving.save_century_then_lines(seen, next, _) {
 claim never uses saving.abandon except [erasing.ask_to_erase]
 claim never uses saving.begin_over except [erasing.ask_to_erase, saving.begin]
 
+// A move is saved only by the function that has first tried it against the rules.
+claim never uses saving.add_move except [session.play]
+
 // Nothing is ever copied but a link, which is made from only an address and a works number.
 claim before Copier.write(link) {
   any links.link_to(_, _) returned made { made == link }
